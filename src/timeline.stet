@@ -1,0 +1,59 @@
+// A sitting's seconds, each with one label.
+
+// A time, in whole seconds since 1970. The range holds every Moment.
+pub type Second = Int where -(1 << 40) <= it <= 1 << 40
+
+// Why the questions were unavailable.
+pub type Cause = closed | lockout | long_pause | device_error | offline
+
+pub type Label = working | rest | unavailable(Cause)
+
+// How a second was spent, and the section that it counts toward, if any was open.
+pub data Activity { section: Text?, label: Label }
+
+// The seconds from `start` up to, but not including, `end`.
+pub data Span { start: Second, end: Second, activity: Activity }
+
+pub spec fn Span.covers(self, second: Int) -> Bool { @start <= second < @end }
+
+pub type Timeline {
+  pub readonly start: Second,
+  pub readonly end: Second,
+  pub readonly spans: List<Span>,
+}
+  claim @start <= @end
+  claim every span in @spans { @start <= span.start < span.end <= @end }
+  claim if @spans.last() is some(last) { last.end == @end }
+  // Every second of the sitting has exactly one label, and no other second has any.
+  claim every second: Int {
+    @spans.count(span => span.covers(second)) == if @start <= second < @end { 1 } else { 0 }
+  }
+
+pub fn Timeline.new(start: Second) -> Timeline { Timeline { start, end: start, spans: [] } }
+
+// Labels the seconds from the timeline's end up to `until`.
+pub fn Timeline.extend(edit self, until: Second, activity: Activity) {
+  require @end < until
+
+  claim @start == old @start and @end == until
+
+  if edit @spans.last() is some(last) and last.activity == activity {
+    last.end = until
+  } else {
+    @spans.push(Span { start: @end, end: until, activity })
+  }
+
+  @end = until
+}
+
+// Counts a section's seconds that have this label.
+pub fn Timeline.total(self, section: Str, label: Label) -> Int {
+  @total_before(@end, section, label)
+}
+
+pub fn Timeline.total_before(self, limit: Second, section: Str, label: Label) -> Int {
+  @spans.sum(span => {
+    is_wanted = span.activity.section == section and span.activity.label == label
+    if is_wanted and span.start < limit { min(span.end, limit) - span.start } else { 0 }
+  })
+}
