@@ -1,0 +1,45 @@
+import ./events { Action }
+import ./model { Short, Step }
+import ./timeline { Span }
+
+fn essay_timeline(log: [(Second, Action)], rest: Seconds = 0) -> Timeline {
+  events = log.map(((at, action)) => Event { at, line: 1, action })
+  rebuild(events, Map.of_pairs([("essay", rest)]), 60)
+}
+
+const page: Action = :in_section("essay", :page("laptop", true))
+const lock: Action = :in_section("essay", :lock)
+fn heartbeat(device: Str) -> Action { :in_section("essay", :heartbeat(device, true)) }
+
+test "silence with healthy heartbeats is working time, and two devices don't double it" {
+  timeline = essay_timeline([
+    (0, page),
+    (30, heartbeat("phone")),
+    (60, heartbeat("laptop")),
+    (90, heartbeat("phone")),
+    (150, lock),
+  ])
+
+  expect timeline.spans
+    == [Span { start: 0, end: 150, activity: Activity { section: "essay", label: :working } }]
+}
+
+test "a gap before a reconnection is unavailable from the timeout on" {
+  timeline = essay_timeline([(0, page), (300, heartbeat("phone")), (310, lock)])
+  expect timeline.total("essay", :working) == 70
+  expect timeline.total("essay", :unavailable(:offline)) == 240
+}
+
+test "a section's pauses share its permitted rest" {
+  log: List<(Second, Action)> = [(0, page), (5, :pause), (25, :resume), (30, :pause), (55, lock)]
+  timeline = essay_timeline(log, rest: 30)
+  expect timeline.total("essay", :rest) == 30
+  expect timeline.total("essay", :unavailable(:long_pause)) == 15
+}
+
+test "every second has the model's label" (steps: List<Step>, rest: Short, timeout: Short) {
+  events = model.events_of(steps)
+  timeline = rebuild(events, Map.of_pairs([("essay", rest), ("quiz", rest)]), timeout)
+  expect timeline.spans.flat_map(span => List.filled(span.end - span.start, span.activity))
+    == model.seconds_of(events, rest, timeout)
+}
