@@ -1,0 +1,39 @@
+const header = "student,exam,section,standard_minutes,extra_time,rest_minutes\n"
+
+fn complaint(text: Str) -> Text {
+  _ = parse(text) catch e { return "{e}" }
+  "accepted"
+}
+
+test "extra time is a percentage, rounded up, or minutes" {
+  expect parse_extra("50%", 3600) == 1800
+  expect parse_extra("33.33%", 3600) == 1200
+  expect parse_extra("0.01%", 60) == 1
+  expect parse_extra("15m", 3600) == 900
+  expect parse_extra("0", 3600) == 0
+}
+
+test "extra time that's ambiguous, negative or enormous is refused" {
+  text = each("", "50", "1.5", "-5%", "-5m", "%", "m", "90000000000000000%", "99999999999m")
+  expect parse_extra(text, 3600) is none
+}
+
+test "a spreadsheet's export is read" {
+  text = "\u{feff}Exam,Student,Section,Note,Standard_Minutes,Extra_Time, Rest_Minutes\r\n"
+    + "bio, ann ,essay,\"a, b\",60,25%,5\r\n"
+  expect parse(text).get(SittingId { student: "ann", exam: "bio" })
+    == Map.of_pairs([("essay", Allowance { standard: 3600, extra: 900, rest: 300 })])
+}
+
+test "a mistake is reported with its line" {
+  expect complaint("") == "line 1: there's no column called student"
+  expect complaint(header).ends_with("there are no allowances")
+  expect complaint(header + "ann,bio,,60,0,0") == "line 2: section is empty"
+  expect complaint(header + "ann,bio,a,0,0,0") == "line 2: standard_minutes should be at least 1"
+  expect complaint(header + "ann,bio,a,60,1.5,0")
+    == "line 2: extra_time should be like 50%, 33.33%, 15m or 0"
+  expect complaint(header + "ann,bio,a,60,0,-1")
+    == "line 2: rest_minutes should be a whole number of minutes"
+  expect complaint(header + "ann,bio,a,60,0,0\nann,bio,a,60,50%,0")
+    == "line 3: the student already has an allowance for this section"
+}
