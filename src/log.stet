@@ -1,0 +1,67 @@
+// Reads the platform's log: one row for each event, in any order.
+import csv
+import time
+import ./allowances { SittingId }
+import ./events { Action, Event, SectionAction }
+import ./rows
+
+// Each sitting's events, in time order.
+pub type Sittings = Map<SittingId, List<Event>>
+
+// An event with its exact time, which orders the events of one second.
+data Entry { moment: Moment, event: Event }
+
+fn device(row: csv.Reader) -> Str { rows.required(row, "device") }
+
+fn is_healthy(row: csv.Reader) -> Bool {
+  match rows.cell(row, "detail").lower_ascii() {
+    "" | "ok" => true
+    "error" => false
+    else => fail rows.problem(row, "detail should be ok, error or empty")
+  }
+}
+
+// An unknown event is refused and not skipped, since it could be another word for a lockout.
+fn read_action(row: csv.Reader) -> Action {
+  action: SectionAction = match rows.required(row, "event").lower_ascii() {
+    "pause" => return :pause
+    "resume" => return :resume
+    "lockout" => return :lockout
+    "readmit" => return :readmit
+    "disconnect" => return :disconnect(device(row))
+    "open" => :open
+    "lock" => :lock
+    "submit" => :submit
+    "reopen" => :reopen
+    "extension" => :extension(rows.minutes(row, "detail"))
+    "page" => :page(device(row), is_healthy(row))
+    "heartbeat" => :heartbeat(device(row), is_healthy(row))
+    "answer" => :answer(device(row), rows.required(row, "detail"))
+    unknown => fail rows.problem(row, "there's no event called {unknown}")
+  }
+
+  :in_section(rows.required(row, "section"), action)
+}
+
+fn read_entry(row: csv.Reader) -> Entry {
+  moment = time.parse(rows.cell(row, "time"))
+    else fail rows.problem(row, "time should be like 2026-05-04T09:00:00Z, with Z or an offset")
+
+  Entry { moment, event: Event { at: moment.seconds(), line: row.line, action: read_action(row) } }
+}
+
+pub fn parse(text: Str) -> Sittings {
+  var row = rows.open(text, ["time", "student", "exam", "section", "device", "event", "detail"])
+  var by_sitting = Map<SittingId, List<Entry>>()
+  while row.next() {
+    by_sitting.get_or_insert(allowances.sitting_id(row), []).push(read_entry(row))
+  }
+
+  var sittings: Sittings = Map()
+  for id, edit entries in by_sitting {
+    entries.sort_by(entry => entry.moment)  // Ties keep the file's order.
+    sittings[id] = replace(edit entries, []).map(entry => entry.event)
+  }
+
+  sittings
+}
