@@ -1,0 +1,60 @@
+// Sets the time that each section gave beside the time that it should have.
+import ./allowances { Allowance }
+import ./events { Event, Seconds }
+import ./history { History }
+import ./replay
+import ./timeline { Timeline }
+
+pub data Policy { heartbeat_timeout: Seconds }
+
+pub type Verdict =
+  | given
+  | short(Int)
+  | submitted(unused: Int)
+  | unfinished(missing: Int)  // The log ends with the section open.
+  | not_opened
+  | no_allowance
+
+pub data Finding { section: Text, allowance: Allowance?, verdict: Verdict }
+
+pub data Audit { timeline: Timeline, findings: List<Finding> }
+
+fn judge(allowed: Int, working: Int, history: History) -> Verdict {
+  claim (result == :given) == (working >= allowed)
+  claim if working < allowed and history.final_closure()?.ending == :locked {
+    result is :short(shortfall) and working + shortfall == allowed
+  }
+
+  if working >= allowed { return :given }
+
+  missing = allowed - working
+  closure = history.final_closure() else {
+    return if history.phase == :open { :unfinished(missing) } else { :not_opened }
+  }
+
+  match closure.ending {
+    :locked => :short(missing)
+    :submitted => :submitted(missing)
+  }
+}
+
+fn examine(section: Str, allowance: Allowance?, events: [Event], timeline: Timeline) -> Finding {
+  granted = allowance else return Finding { section, allowance, verdict: :no_allowance }
+  history = History(events, section)
+  verdict = judge(granted.allowed(), timeline.total(section, :working), history)
+  Finding { section, allowance, verdict }
+}
+
+// Examines each section that has an allowance, and then any others that the log names. The events
+// are in time order.
+pub fn audit(allowances: Map<Text, Allowance>, events: [Event], policy: Policy) -> Audit {
+  rest = Map.of_pairs(allowances.map((section, allowance) => (section, allowance.rest)))
+  timeline = replay.rebuild(events, rest, policy.heartbeat_timeout)
+  var sections = Set.of(allowances.keys())
+  for event in events {
+    if event.action is :in_section(section, _) { sections.add(section) }
+  }
+
+  findings = sections.map(section => examine(section, allowances.get(section), events, timeline))
+  Audit { timeline, findings }
+}
