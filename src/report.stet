@@ -1,0 +1,114 @@
+// Words the findings for the disability office.
+import printf
+import time
+import unicode
+import ./allowances { Allowances, SittingId }
+import ./findings { Audit, Finding, Policy, Verdict }
+import ./log { Sittings }
+import ./timeline { Cause, Second, Timeline }
+
+pub data Request { policy: Policy, student: Text? }
+
+fn Request.wants(self, id: SittingId) -> Bool { @student is none or @student == id.student }
+
+fn length(seconds: Int) -> Text { "{seconds / 60}m {(seconds % 60).zero_pad(2)}s" }
+
+fn clock(at: Second) -> Text {
+  moment = Moment.from_seconds(at)
+  "{time.date(moment)} {time.time_of_day(moment)}"
+}
+
+table cause_name(cause: Cause) -> Str {
+  :closed       => "no section open"
+  :lockout      => "lockout"
+  :long_pause   => "paused beyond permitted rest"
+  :device_error => "device error"
+  :offline      => "offline"
+}
+
+fn verdict_text(verdict: Verdict) -> Text {
+  match verdict {
+    :given => "the time was given"
+    :short(shortfall) => "SHORT by {length(shortfall)}"
+    :submitted(unused) => "submitted with {length(unused)} unused"
+    :unfinished(missing) => "UNDETERMINED, as the log ends with it open and {length(missing)} owed"
+    :not_opened => "UNDETERMINED, as the log doesn't show it opening"
+    :no_allowance => "UNDETERMINED, as it has no allowance"
+  }
+}
+
+// Names come from the input files, so no line may carry their control characters to a terminal.
+fn add_line(edit out: Text, line: Str) { out.add("{printf.replace_control_chars(line)}\n") }
+
+fn totals_table(finding: Finding, timeline: Timeline) -> Text {
+  var cells = List<List<Text>>(), rest_note = ""
+  if finding.allowance is some(allowance) {
+    parts = "{length(allowance.standard)} standard + {length(allowance.extra)} extra"
+    cells.push(["Allowed", length(allowance.allowed()), parts])
+    rest_note = "of {length(allowance.rest)} permitted"
+  }
+
+  var unavailable = 0, causes = List<Text>()
+  for cause in Cause.all {
+    seconds = timeline.total(finding.section, :unavailable(cause))
+    unavailable += seconds
+    if seconds > 0 { causes.push("{cause_name(cause)} {length(seconds)}") }
+  }
+
+  cells.push(["Working", length(timeline.total(finding.section, :working))])
+  cells.push(["Rest", length(timeline.total(finding.section, :rest)), rest_note])
+  cells.push(["Unavailable", length(unavailable), causes.join(", ")])
+  unicode.format_table(cells, [:left, :right])
+}
+
+fn add_finding(edit out: Text, finding: Finding, timeline: Timeline) {
+  add_line(edit out, "  {finding.section}: {verdict_text(finding.verdict)}")
+  for line in totals_table(finding, timeline).lines() {
+    add_line(edit out, "    {line.trim_end()}")
+  }
+}
+
+fn add_sitting(edit out: Text, id: SittingId, audit: Audit, is_logged: Bool) {
+  period = "{clock(audit.timeline.start)} to {clock(audit.timeline.end)}"
+  add_line(edit out, "{id.student}, {id.exam}: {if is_logged { period } else { "not in the log" }}")
+  for finding in audit.findings {
+    out.add("\n")
+    add_finding(edit out, finding, audit.timeline)
+  }
+
+  out.add("\n")
+}
+
+fn summary(verdicts: [Verdict]) -> Text {
+  var short = 0, given = 0, submitted = 0, undetermined = 0
+  for verdict in verdicts {
+    match verdict {
+      :short(_) => short += 1
+      :given => given += 1
+      :submitted(_) => submitted += 1
+      :unfinished(_) | :not_opened | :no_allowance => undetermined += 1
+    }
+  }
+
+  "Sections: {short} short, {given} given, {submitted} submitted early, {undetermined} undetermined."
+}
+
+pub fn write(allowances: Allowances, sittings: Sittings, request: Request) -> Text {
+  var out = "", verdicts = List<Verdict>()
+  for id, sections in allowances {
+    if not request.wants(id) { continue }
+    audit = findings.audit(sections, sittings.get(id) else [], request.policy)
+    add_sitting(edit out, id, audit, is_logged: sittings.has(id))
+    verdicts += audit.findings.map(finding => finding.verdict)
+  }
+
+  add_line(edit out, summary(verdicts))
+  left_out = sittings.count((id, _) => request.wants(id) and not allowances.has(id))
+  if left_out > 0 {
+    add_line(edit out, "Left out: {left_out.with_noun("sitting", "sittings")} with no allowances.")
+  }
+
+  timeout = request.policy.heartbeat_timeout
+  add_line(edit out, "Times are UTC. A device counts as offline {timeout}s after its last signal.")
+  out
+}
