@@ -1,11 +1,13 @@
 // Sets the time that each section gave beside the time that it should have.
 import ./allowances { Allowance }
+import ./cutoffs { Cutoff }
 import ./events { Event, Seconds }
 import ./history { History }
 import ./replay
 import ./timeline { Timeline }
 
-pub data Policy { heartbeat_timeout: Seconds }
+// `late_window` is how long after a cutoff an answer counts as just after it.
+pub data Policy { heartbeat_timeout: Seconds, late_window: Seconds }
 
 pub type Verdict =
   | given
@@ -15,7 +17,12 @@ pub type Verdict =
   | not_opened
   | no_allowance
 
-pub data Finding { section: Text, allowance: Allowance?, verdict: Verdict }
+pub data Finding {
+  section: Text,
+  allowance: Allowance?,
+  verdict: Verdict,
+  cutoffs: List<Cutoff> = [],
+}
 
 pub data Audit { timeline: Timeline, findings: List<Finding> }
 
@@ -38,11 +45,21 @@ fn judge(allowed: Int, working: Int, history: History) -> Verdict {
   }
 }
 
-fn examine(section: Str, allowance: Allowance?, events: [Event], timeline: Timeline) -> Finding {
-  granted = allowance else return Finding { section, allowance, verdict: :no_allowance }
+fn examine(
+  section: Str,
+  allowance: Allowance?,
+  events: [Event],
+  timeline: Timeline,
+  policy: Policy,
+) -> Finding {
+  var finding = Finding { section, allowance, verdict: :no_allowance }
+  allowed = allowance?.allowed() else return finding
   history = History(events, section)
-  verdict = judge(granted.allowed(), timeline.total(section, :working), history)
-  Finding { section, allowance, verdict }
+  answers = cutoffs.answers_to(section, events)
+  finding.cutoffs =
+    cutoffs.find(section, allowed, history.closures, answers, timeline, policy.late_window)
+  finding.verdict = judge(allowed, timeline.total(section, :working), history)
+  finding
 }
 
 // Examines each section that has an allowance, and then any others that the log names. The events
@@ -55,6 +72,7 @@ pub fn audit(allowances: Map<Text, Allowance>, events: [Event], policy: Policy) 
     if event.action is :in_section(section, _) { sections.add(section) }
   }
 
-  findings = sections.map(section => examine(section, allowances.get(section), events, timeline))
+  findings =
+    sections.map(section => examine(section, allowances.get(section), events, timeline, policy))
   Audit { timeline, findings }
 }

@@ -17,7 +17,7 @@ fn essay(log: [(Second, SectionAction)]) -> Finding {
 fn audit_essay(events: [Event]) -> Audit {
   allowances =
     Map<Text, Allowance>.of_pairs([("essay", Allowance { standard: 60, extra: 30, rest: 0 })])
-  audit(allowances, events, Policy { heartbeat_timeout: 1000 })
+  audit(allowances, events, Policy { heartbeat_timeout: 1000, late_window: 40 })
 }
 
 test "a lock is judged to the second" {
@@ -47,4 +47,43 @@ test "a section with no allowance is reported after the others" {
   findings = audit_essay([Event { at: 0, line: 1, action: :in_section("survey", :open) }]).findings
   expect findings.map(finding => (finding.section, finding.verdict))
     == [("essay", :not_opened), ("survey", :no_allowance)]
+}
+
+fn answer(question: Str) -> SectionAction { :answer("pc", question) }
+
+test "late answers are listed from the second of the lock to the end of the window" {
+  finding = essay([
+    (59, answer("before")),
+    (60, answer("tied")),
+    (60, :lock),
+    (90, answer("owed")),
+    (100, answer("last")),
+    (101, answer("later")),
+  ])
+
+  [cutoff] = finding.cutoffs else panic("there's one cutoff")
+  expect cutoff.owed == 30 and cutoff.later_count == 1
+  expect cutoff.late_answers.map(late => (late.question, cutoff.is_within_owed(late)))
+    == [("tied", true), ("owed", true), ("last", false)]
+}
+
+test "a timely lock or a submission is no cutoff" {
+  expect essay([(90, :lock), (91, answer("q"))]).cutoffs.is_empty()
+  expect essay([(60, :submit), (61, answer("q"))]).cutoffs.is_empty()
+}
+
+test "a cutoff that was made up is still listed, with the answers from while it lasted" {
+  finding = essay([(60, :lock), (65, answer("a")), (70, :reopen), (71, answer("b")), (100, :lock)])
+  expect finding.verdict == :given
+  expect finding.cutoffs.flat_map(cutoff => cutoff.late_answers.map(late => late.question)) == ["a"]
+}
+
+test "an answer to the next section isn't late" {
+  audit = audit_essay([
+    Event { at: 0, line: 1, action: :in_section("essay", :lock) },
+    Event { at: 5, line: 2, action: :in_section("quiz", answer("q")) },
+  ])
+
+  expect audit.findings[0].verdict == :short(90)
+  expect audit.findings[0].cutoffs[0].late_answers.is_empty()
 }

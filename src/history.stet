@@ -6,6 +6,12 @@ pub type Ending = locked | submitted
 
 pub data Closure { at: Second, line: Int, ending: Ending, reopened_at: Second? = none }
 
+// The seconds of the closing and the reopening both count, since a log that's merged from several
+// sources may not have one second's events in their true order.
+pub fn Closure.includes(self, second: Second) -> Bool {
+  @at <= second and if @reopened_at is some(reopened) { second <= reopened } else { true }
+}
+
 pub type History { pub readonly phase: Phase = :waiting, pub readonly closures: List<Closure> = [] }
 
 // The events are a whole sitting's, in time order.

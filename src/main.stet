@@ -15,6 +15,7 @@ data Options {
   log: cli.File,                            // the platform's log, as CSV
   student: Text?,                           // report on this student alone
   heartbeat_timeout: PositiveSeconds = 60,  // trust a device for this long after each signal
+  late_window: u32 = 300,                   // list the answers from up to this long after a cutoff
 }
 
 Options is cli.Cli {
@@ -22,6 +23,7 @@ Options is cli.Cli {
   log as "LOG"
   student as "--student NAME"
   heartbeat_timeout as "--heartbeat-timeout SECONDS"
+  late_window as "--late-window SECONDS"
 }
 
 data Failure { exit_code: u8, message: Text }
@@ -47,7 +49,7 @@ fn run(options: Options) {
   }
 
   sittings = load(options.log, "log", text => log.parse(text))
-  policy = Policy { heartbeat_timeout: options.heartbeat_timeout }
+  policy = Policy { heartbeat_timeout: options.heartbeat_timeout, late_window: options.late_window }
   output = report.write(granted, sittings, report.Request { policy, student: options.student })
   io.with_stdout(add => add(output)) catch e {
     fail Failure { exit_code: lost_output, message: "the report is incomplete: {e}" }

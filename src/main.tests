@@ -37,6 +37,9 @@ test "a whole report" with scenarios {
         Working      2m 00s
         Rest         1m 00s  of 1m 00s permitted
         Unavailable  1m 00s  paused beyond permitted rest 0m 10s, offline 0m 50s
+        Cut off at 2026-05-04 09:04:00 (line 6) with 4m 00s owed.
+          Answer to q2 (line 7) arrived 0m 12s later, within the time owed.
+          Never reopened.
 
     bob, bio: not in the log
 
@@ -69,6 +72,13 @@ test "the heartbeat timeout can be set" with scenarios {
   with_tool(() => {
     expect run_command("allowances log --heartbeat-timeout 45").stdout.contains("SHORT by 4m 30s")
     expect run_command("allowances log --heartbeat-timeout 0").exit_code == 2
+  })
+}
+
+test "an answer outside the late window is only counted" with scenarios {
+  with_tool(() => {
+    stdout = run_command("allowances log --late-window 11").stdout
+    expect stdout.contains("Not listed: 1 answer from") and not stdout.contains("q2")
   })
 }
 
@@ -107,6 +117,10 @@ test "damaged input is reported on or refused" (in_log: Bool, position: u16, new
   log_text = if in_log { damaged(log_csv, position, new_byte) } else { log_csv }
   granted = allowances.parse(allowances_text) catch _ { return }
   sittings = log.parse(log_text) catch _ { return }
-  request = report.Request { policy: Policy { heartbeat_timeout: 60 }, student: none }
+  request = report.Request {
+    policy: Policy { heartbeat_timeout: 60, late_window: 300 },
+    student: none,
+  }
+
   expect report.write(granted, sittings, request).contains("Sections: ")
 }

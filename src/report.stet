@@ -3,6 +3,7 @@ import printf
 import time
 import unicode
 import ./allowances { Allowances, SittingId }
+import ./cutoffs { Cutoff }
 import ./findings { Audit, Finding, Policy, Verdict }
 import ./log { Sittings }
 import ./timeline { Cause, Second, Timeline }
@@ -61,11 +62,37 @@ fn totals_table(finding: Finding, timeline: Timeline) -> Text {
   unicode.format_table(cells, [:left, :right])
 }
 
+fn evidence(at: Second, line: Int) -> Text { "{clock(at)} (line {line})" }
+
+fn add_cutoff(edit out: Text, cutoff: Cutoff) {
+  lock = cutoff.lock
+  add_line(
+    edit out,
+    "    Cut off at {evidence(lock.at, lock.line)} with {length(cutoff.owed)} owed.",
+  )
+  for answer in cutoff.late_answers {
+    delay = length(answer.at - lock.at)
+    side = if cutoff.is_within_owed(answer) { "within" } else { "beyond" }
+    subject = "Answer to {answer.question} (line {answer.line})"
+    add_line(edit out, "      {subject} arrived {delay} later, {side} the time owed.")
+  }
+
+  if cutoff.later_count > 0 {
+    count = cutoff.later_count.with_noun("answer", "answers")
+    add_line(edit out, "      Not listed: {count} from after the late window.")
+  }
+
+  ending = if lock.reopened_at is some(at) { "Reopened at {clock(at)}." } else { "Never reopened." }
+  add_line(edit out, "      {ending}")
+}
+
 fn add_finding(edit out: Text, finding: Finding, timeline: Timeline) {
   add_line(edit out, "  {finding.section}: {verdict_text(finding.verdict)}")
   for line in totals_table(finding, timeline).lines() {
     add_line(edit out, "    {line.trim_end()}")
   }
+
+  for cutoff in finding.cutoffs { add_cutoff(edit out, cutoff) }
 }
 
 fn add_sitting(edit out: Text, id: SittingId, audit: Audit, is_logged: Bool) {

@@ -1,0 +1,49 @@
+// Premature cutoffs, and the answers that arrived after them.
+import ./events { Event, Seconds }
+import ./history { Closure }
+import ./timeline { Second, Timeline }
+
+pub data Answer { at: Second, line: Int, question: Text }
+
+// A lock that came while working time was still owed, even if that was made up later.
+pub data Cutoff {
+  lock: Closure,
+  owed: Int,
+  late_answers: List<Answer>,
+  // How many more answers arrived while it was locked, too late to count as just after.
+  later_count: Int,
+}
+
+pub fn answers_to(section: Str, events: [Event]) -> List<Answer> {
+  events.filter_map(event => {
+    :in_section(name, :answer(_, question)) = event.action else return none
+    if name == section { Answer { at: event.at, line: event.line, question } } else { none }
+  })
+}
+
+fn Cutoff.new(lock: Closure, owed: Int, answers: [Answer], window: Seconds) -> Cutoff {
+  while_locked = answers.filter(answer => lock.includes(answer.at))
+  late_answers = while_locked.filter(answer => answer.at - lock.at <= window)
+  Cutoff { lock, owed, late_answers, later_count: while_locked.size - late_answers.size }
+}
+
+pub fn find(
+  section: Str,
+  allowed: Int,
+  closures: [Closure],
+  answers: [Answer],
+  timeline: Timeline,
+  window: Seconds,
+) -> List<Cutoff> {
+  closures.filter_map(closure => {
+    owed = allowed - timeline.total_before(closure.at, section, :working)
+    if closure.ending == :locked and owed > 0 {
+      Cutoff(closure, owed, answers, window)
+    } else {
+      none
+    }
+  })
+}
+
+// Says whether the answer would have been on time, had the section stayed open for what was owed.
+pub fn Cutoff.is_within_owed(self, answer: Answer) -> Bool { answer.at - @lock.at <= @owed }
