@@ -2,6 +2,7 @@
 import ./allowances { Allowance }
 import ./cutoffs { Cutoff }
 import ./events { Event, Seconds }
+import ./extensions { Extension }
 import ./history { History }
 import ./replay
 import ./timeline { Timeline }
@@ -12,6 +13,7 @@ pub data Policy { heartbeat_timeout: Seconds, late_window: Seconds }
 pub type Verdict =
   | given
   | short(Int)
+  | reopened_briefly(shortfall: Int, unused: Int)
   | submitted(unused: Int)
   | unfinished(missing: Int)  // The log ends with the section open.
   | not_opened
@@ -22,11 +24,23 @@ pub data Finding {
   allowance: Allowance?,
   verdict: Verdict,
   cutoffs: List<Cutoff> = [],
+  extensions: List<Extension> = [],
 }
 
 pub data Audit { timeline: Timeline, findings: List<Finding> }
 
-fn judge(allowed: Int, working: Int, history: History) -> Verdict {
+// Returns how much of the allowance a student who submitted could have had. The log doesn't show
+// the timer, so that's taken to be all of it, unless the section was last cut off and then reopened
+// on extensions that were shorter than the time owed.
+fn offered_time(allowed: Int, history: History, last_cutoff: Cutoff?, granted: [Extension]) -> Int {
+  cutoff = last_cutoff else return allowed
+  if history.closures.get(history.closures.size - 2) != cutoff.lock { return allowed }
+
+  extended = extensions.usable_since(cutoff.lock.at, granted)
+  if 0 < extended < cutoff.owed { allowed - cutoff.owed + Int(extended) } else { allowed }
+}
+
+fn judge(allowed: Int, working: Int, history: History, offered: Int) -> Verdict {
   claim (result == :given) == (working >= allowed)
   claim if working < allowed and history.final_closure()?.ending == :locked {
     result is :short(shortfall) and working + shortfall == allowed
@@ -41,6 +55,10 @@ fn judge(allowed: Int, working: Int, history: History) -> Verdict {
 
   match closure.ending {
     :locked => :short(missing)
+    :submitted if offered < allowed => {
+      unused = max(offered - working, 0)
+      :reopened_briefly(missing - unused, unused)
+    }
     :submitted => :submitted(missing)
   }
 }
@@ -53,12 +71,15 @@ fn examine(
   policy: Policy,
 ) -> Finding {
   var finding = Finding { section, allowance, verdict: :no_allowance }
-  allowed = allowance?.allowed() else return finding
   history = History(events, section)
+  finding.extensions = extensions.find(section, events, history)
+  allowed = allowance?.allowed() else return finding
+
   answers = cutoffs.answers_to(section, events)
   finding.cutoffs =
     cutoffs.find(section, allowed, history.closures, answers, timeline, policy.late_window)
-  finding.verdict = judge(allowed, timeline.total(section, :working), history)
+  offered = offered_time(allowed, history, finding.cutoffs.last(), finding.extensions)
+  finding.verdict = judge(allowed, timeline.total(section, :working), history, offered)
   finding
 }
 

@@ -87,3 +87,27 @@ test "an answer to the next section isn't late" {
   expect audit.findings[0].verdict == :short(90)
   expect audit.findings[0].cutoffs[0].late_answers.is_empty()
 }
+
+test "each extension is told apart by when it was granted" {
+  finding = essay([
+    (10, :extension(5)),
+    (60, :lock),
+    (70, :extension(5)),
+    (70, :reopen),
+    (75, :lock),
+    (75, :extension(30)),
+  ])
+
+  expect finding.extensions.map(extension => extension.outcome)
+    == [:in_time, :reopened, :never_reopened]
+  expect finding.verdict == :short(25)
+}
+
+test "submitting doesn't waive the time that a brief reopening never offered" {
+  brief: List<(Second, SectionAction)> = [(60, :lock), (70, :reopen), (70, :extension(10))]
+  expect essay(brief + [(78, :submit)]).verdict == :reopened_briefly(20, 2)
+  expect essay(brief + [(85, :submit)]).verdict == :reopened_briefly(15, 0)
+  expect essay(brief + [(78, :submit), (79, :extension(20))]).verdict == :reopened_briefly(20, 2)
+  expect essay(brief + [(75, :extension(20)), (78, :submit)]).verdict == :submitted(22)
+  expect essay([(60, :lock), (70, :reopen), (78, :submit)]).verdict == :submitted(22)
+}

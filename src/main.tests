@@ -40,6 +40,8 @@ test "a whole report" with scenarios {
         Cut off at 2026-05-04 09:04:00 (line 6) with 4m 00s owed.
           Answer to q2 (line 7) arrived 0m 12s later, within the time owed.
           Never reopened.
+        Extension of 4m 00s at 2026-05-04 09:05:00 (line 8).
+          It makes up for nothing: the section had closed, and never reopened.
 
     bob, bio: not in the log
 

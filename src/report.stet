@@ -4,6 +4,7 @@ import time
 import unicode
 import ./allowances { Allowances, SittingId }
 import ./cutoffs { Cutoff }
+import ./extensions { Extension, Outcome }
 import ./findings { Audit, Finding, Policy, Verdict }
 import ./log { Sittings }
 import ./timeline { Cause, Second, Timeline }
@@ -31,6 +32,9 @@ fn verdict_text(verdict: Verdict) -> Text {
   match verdict {
     :given => "the time was given"
     :short(shortfall) => "SHORT by {length(shortfall)}"
+    :reopened_briefly(shortfall, unused) => {
+      "SHORT by {length(shortfall)}, and submitted with a further {length(unused)} unused"
+    }
     :submitted(unused) => "submitted with {length(unused)} unused"
     :unfinished(missing) => "UNDETERMINED, as the log ends with it open and {length(missing)} owed"
     :not_opened => "UNDETERMINED, as the log doesn't show it opening"
@@ -86,6 +90,18 @@ fn add_cutoff(edit out: Text, cutoff: Cutoff) {
   add_line(edit out, "      {ending}")
 }
 
+table outcome_text(outcome: Outcome) -> Str {
+  :in_time        => "It came before the section closed."
+  :reopened       => "The section had closed, but it reopened."
+  :never_reopened => "It makes up for nothing: the section had closed, and never reopened."
+}
+
+fn add_extension(edit out: Text, extension: Extension) {
+  granted = evidence(extension.at, extension.line)
+  add_line(edit out, "    Extension of {length(extension.length)} at {granted}.")
+  add_line(edit out, "      {outcome_text(extension.outcome)}")
+}
+
 fn add_finding(edit out: Text, finding: Finding, timeline: Timeline) {
   add_line(edit out, "  {finding.section}: {verdict_text(finding.verdict)}")
   for line in totals_table(finding, timeline).lines() {
@@ -93,6 +109,7 @@ fn add_finding(edit out: Text, finding: Finding, timeline: Timeline) {
   }
 
   for cutoff in finding.cutoffs { add_cutoff(edit out, cutoff) }
+  for extension in finding.extensions { add_extension(edit out, extension) }
 }
 
 fn add_sitting(edit out: Text, id: SittingId, audit: Audit, is_logged: Bool) {
@@ -110,7 +127,7 @@ fn summary(verdicts: [Verdict]) -> Text {
   var short = 0, given = 0, submitted = 0, undetermined = 0
   for verdict in verdicts {
     match verdict {
-      :short(_) => short += 1
+      :short(_) | :reopened_briefly(_, _) => short += 1
       :given => given += 1
       :submitted(_) => submitted += 1
       :unfinished(_) | :not_opened | :no_allowance => undetermined += 1

@@ -1,0 +1,28 @@
+// What became of each extension that a proctor granted.
+import ./events { Event, Seconds }
+import ./history { History }
+import ./timeline { Second }
+
+pub type Outcome = in_time | reopened | never_reopened
+
+pub data Extension { at: Second, line: Int, length: Seconds, outcome: Outcome }
+
+fn outcome(at: Second, history: History) -> Outcome {
+  if history.final_closure() is some(closure) and closure.at <= at { return :never_reopened }
+  if history.closures.any(closure => closure.includes(at)) { :reopened } else { :in_time }
+}
+
+pub fn find(section: Str, events: [Event], history: History) -> List<Extension> {
+  events.filter_map(event => {
+    :in_section(name, :extension(length)) = event.action else return none
+    if name != section { return none }
+    Extension { at: event.at, line: event.line, length, outcome: outcome(event.at, history) }
+  })
+}
+
+// Adds up the extensions that were granted from `start` on, and that the student could have used.
+pub fn usable_since(start: Second, granted: [Extension]) -> i128 {
+  granted
+    .filter(extension => extension.at >= start and extension.outcome != :never_reopened)
+    .sum(extension => i128(extension.length))
+}
