@@ -14,6 +14,7 @@ data Options {
   allowances: cli.File,                     // the office's allowances, as CSV
   log: cli.File,                            // the platform's log, as CSV
   student: Text?,                           // report on this student alone
+  timeline: Bool,                           // also show how every second was labeled
   heartbeat_timeout: PositiveSeconds = 60,  // trust a device for this long after each signal
   late_window: u32 = 300,                   // list the answers from up to this long after a cutoff
 }
@@ -50,7 +51,8 @@ fn run(options: Options) {
 
   sittings = load(options.log, "log", text => log.parse(text))
   policy = Policy { heartbeat_timeout: options.heartbeat_timeout, late_window: options.late_window }
-  output = report.write(granted, sittings, report.Request { policy, student: options.student })
+  request = report.Request { policy, student: options.student, shows_timeline: options.timeline }
+  output = report.write(granted, sittings, request)
   io.with_stdout(add => add(output)) catch e {
     fail Failure { exit_code: lost_output, message: "the report is incomplete: {e}" }
   }

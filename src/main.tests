@@ -61,6 +61,23 @@ test "a whole report" with scenarios {
   })
 }
 
+test "the timeline accounts for the whole sitting" with scenarios {
+  timeline = """
+      From                 Length  Section  Label
+      2026-05-04 09:00:00  1m 00s  essay    working
+      2026-05-04 09:01:00  1m 00s  essay    rest
+      2026-05-04 09:02:00  0m 10s  essay    unavailable: paused beyond permitted rest
+      2026-05-04 09:02:10  0m 50s  essay    unavailable: offline
+      2026-05-04 09:03:00  1m 00s  essay    working
+      2026-05-04 09:04:00  1m 00s  -        unavailable: no section open
+
+    bob
+    """
+  with_tool(() => {
+    expect run_command("allowances log --timeline").stdout.contains(timeline)
+  })
+}
+
 test "one student's report says nothing of the others" with scenarios {
   with_tool(() => {
     stdout = run_command("allowances log --student ann").stdout
@@ -122,6 +139,7 @@ test "damaged input is reported on or refused" (in_log: Bool, position: u16, new
   request = report.Request {
     policy: Policy { heartbeat_timeout: 60, late_window: 300 },
     student: none,
+    shows_timeline: true,
   }
 
   expect report.write(granted, sittings, request).contains("Sections: ")

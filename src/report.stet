@@ -7,9 +7,9 @@ import ./cutoffs { Cutoff }
 import ./extensions { Extension, Outcome }
 import ./findings { Audit, Finding, Policy, Verdict }
 import ./log { Sittings }
-import ./timeline { Cause, Second, Timeline }
+import ./timeline { Cause, Label, Second, Timeline }
 
-pub data Request { policy: Policy, student: Text? }
+pub data Request { policy: Policy, student: Text?, shows_timeline: Bool }
 
 fn Request.wants(self, id: SittingId) -> Bool { @student is none or @student == id.student }
 
@@ -26,6 +26,14 @@ table cause_name(cause: Cause) -> Str {
   :long_pause   => "paused beyond permitted rest"
   :device_error => "device error"
   :offline      => "offline"
+}
+
+fn label_text(label: Label) -> Text {
+  match label {
+    :working => "working"
+    :rest => "rest"
+    :unavailable(cause) => "unavailable: {cause_name(cause)}"
+  }
 }
 
 fn verdict_text(verdict: Verdict) -> Text {
@@ -123,6 +131,23 @@ fn add_sitting(edit out: Text, id: SittingId, audit: Audit, is_logged: Bool) {
   out.add("\n")
 }
 
+fn add_timeline(edit out: Text, timeline: Timeline) {
+  if timeline.spans.is_empty() { return }
+
+  var cells: List<List<Text>> = [["From", "Length", "Section", "Label"]]
+  for span in timeline.spans {
+    section = span.activity.section else "-"
+    label = label_text(span.activity.label)
+    cells.push([clock(span.start), length(span.end - span.start), section, label])
+  }
+
+  for line in unicode.format_table(cells, [:left, :right]).lines() {
+    add_line(edit out, "  {line}")
+  }
+
+  out.add("\n")
+}
+
 fn summary(verdicts: [Verdict]) -> Text {
   var short = 0, given = 0, submitted = 0, undetermined = 0
   for verdict in verdicts {
@@ -143,6 +168,7 @@ pub fn write(allowances: Allowances, sittings: Sittings, request: Request) -> Te
     if not request.wants(id) { continue }
     audit = findings.audit(sections, sittings.get(id) else [], request.policy)
     add_sitting(edit out, id, audit, is_logged: sittings.has(id))
+    if request.shows_timeline { add_timeline(edit out, audit.timeline) }
     verdicts += audit.findings.map(finding => finding.verdict)
   }
 
