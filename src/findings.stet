@@ -1,5 +1,6 @@
 // Sets the time that each section gave beside the time that it should have.
 import ./allowances { Allowance }
+import ./conflicts { Conflict }
 import ./cutoffs { Cutoff }
 import ./events { Event, Seconds }
 import ./extensions { Extension }
@@ -27,7 +28,7 @@ pub data Finding {
   extensions: List<Extension> = [],
 }
 
-pub data Audit { timeline: Timeline, findings: List<Finding> }
+pub data Audit { timeline: Timeline, findings: List<Finding>, conflicts: List<Conflict> }
 
 // Returns how much of the allowance a student who submitted could have had. The log doesn't show
 // the timer, so that's taken to be all of it, unless the section was last cut off and then reopened
@@ -95,5 +96,5 @@ pub fn audit(allowances: Map<Text, Allowance>, events: [Event], policy: Policy) 
 
   findings =
     sections.map(section => examine(section, allowances.get(section), events, timeline, policy))
-  Audit { timeline, findings }
+  Audit { timeline, findings, conflicts: conflicts.find(events) }
 }

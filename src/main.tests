@@ -101,6 +101,14 @@ test "an answer outside the late window is only counted" with scenarios {
   })
 }
 
+test "a log that contradicts itself gets a caution" with scenarios {
+  with_tool(() => {
+    write_file("log", log_csv.replace(",,resume,", "essay,laptop,answer,q1"))
+    expect run_command("allowances log").stdout
+      .contains("Caution: line 4 is an answer during a pause")
+  })
+}
+
 test "bad input gets a message and no report" with scenarios {
   with_tool(() => {
     expect run_command("allowances x") == refusal(2, "\"x\": no such file or folder")
