@@ -1,0 +1,27 @@
+#!/bin/sh
+# Runs the built program, $PROGRAM, on a large class and on one very long sitting.
+set -eu
+
+# 1,000 students each have two devices beating every 30 seconds for three hours: 721,000 rows.
+awk 'BEGIN {
+  print "student,exam,section,standard_minutes,extra_time,rest_minutes"
+  for (s = 0; s < 1000; s++) print "s" s ",bio,essay,180,25%,0"
+}' > allowances.csv
+awk 'BEGIN {
+  print "time,student,exam,section,device,event,detail"
+  for (d = 0; d < 2; d++) for (t = d; t < 10800; t += 30) for (s = 0; s < 1000; s++)
+    printf "2026-05-04T%02d:%02d:%02dZ,s%d,bio,essay,d%d,%s,\n",
+      9 + t / 3600, t / 60 % 60, t % 60, s, d, t ? "heartbeat" : "page"
+  for (s = 0; s < 1000; s++) print "2026-05-04T12:00:00Z,s" s ",bio,essay,,lock,"
+}' > log.csv
+"$PROGRAM" allowances.csv log.csv > report
+test "$(grep -c 'SHORT by 45m 00s' report)" = 1000
+
+# The work depends on the number of events, and not on the number of seconds.
+cat > log.csv <<END
+time,student,exam,section,device,event,detail
+0000-01-01T00:00:00Z,s0,bio,essay,laptop,page,
+9999-12-31T23:59:59Z,s0,bio,essay,,lock,
+END
+"$PROGRAM" allowances.csv log.csv --student s0 --timeline > report
+grep -qF 'SHORT by 224m 00s' report
