@@ -3,20 +3,96 @@ import ./events { Event, Seconds }
 import ./state { State }
 import ./timeline { Activity, Second, Timeline }
 
+spec fn is_in_order(events: [Event]) -> Bool {
+  every index in 1..events.size { events[index - 1].at <= events[index].at }
+}
+
+// The time of the section's first lock or submission that no reopening follows.
+spec fn closed_for_good_at(events: [Event], section: Str) -> Int? {
+  last = events.last() else return none
+  earlier = closed_for_good_at(events[..events.size - 1], section)
+  match last.action {
+    :in_section(name, :reopen) if name == section => none
+    :in_section(name, :lock | :submit) if name == section => earlier else last.at
+    else => earlier
+  }
+}
+
 // Labels every second from the first event to the last. The events are in time order, and `rest`
 // is the rest that's permitted in each section. A section that it doesn't name has none.
 pub fn rebuild(events: [Event], rest: Map<Text, Seconds>, heartbeat_timeout: Seconds) -> Timeline {
+  claim if not events.is_empty() and is_in_order(events) {
+    result.start == events[0].at and result.end == events[events.size - 1].at
+  }
+
+  // Unless a section reopens, nothing adds a second to it after it closes, not even an extension.
+  claim every section: Text {
+    if is_in_order(events) and closed_for_good_at(events, section) is some(at) {
+      result.is_over_by(section, at)
+    }
+  }
+
+  claim every section: Text { result.seconds(section, :rest) <= (rest.get(section) else 0) }
+
   first = events.first() else return Timeline.new(0)
   var timeline = Timeline.new(first.at), state = State.new(heartbeat_timeout), rest_left = copy rest
-  for event in events {
-    while timeline.end < event.at {
-      label_next_span(edit timeline, edit rest_left, state, event.at)
+  for index, event in events {
+    invariant timeline.start == first.at
+    invariant if is_in_order(events) { timeline.end == events[max(index - 1, 0)].at }
+    invariant every section: Text {
+      rest_budget(timeline, rest_left, section) == (rest.get(section) else 0)
     }
 
+    invariant every section: Text {
+      if is_in_order(events) and closed_for_good_at(events[..index], section) is some(at) {
+        state.phase(section) == :closed and timeline.is_over_by(section, at)
+      }
+    }
+
+    label_until(edit timeline, edit rest_left, state, event.at)
     state.apply(event)
   }
 
   timeline
+}
+
+spec fn rest_budget(timeline: Timeline, rest_left: Map<Text, Seconds>, section: Str) -> Int {
+  timeline.seconds(section, :rest) + (rest_left.get(section) else 0)
+}
+
+// Labels the seconds up to the next event, which is at `limit`.
+fn label_until(
+  edit timeline: Timeline,
+  edit rest_left: Map<Text, Seconds>,
+  state: State,
+  limit: Second,
+) {
+  claim timeline.start == old timeline.start and timeline.end == max(old timeline.end, limit)
+  claim every section: Text {
+    rest_budget(timeline, rest_left, section) == rest_budget(old timeline, old rest_left, section)
+  }
+
+  claim every section: Text, at: Int {
+    if state.phase(section) == :closed and (old timeline).is_over_by(section, at) {
+      timeline.is_over_by(section, at)
+    }
+  }
+
+  while timeline.end < limit {
+    invariant timeline.start == old timeline.start
+      and old timeline.end <= timeline.end <= max(old timeline.end, limit)
+    invariant every section: Text {
+      rest_budget(timeline, rest_left, section) == rest_budget(old timeline, old rest_left, section)
+    }
+
+    invariant every section: Text, at: Int {
+      if state.phase(section) == :closed and (old timeline).is_over_by(section, at) {
+        timeline.is_over_by(section, at)
+      }
+    }
+
+    label_next_span(edit timeline, edit rest_left, state, limit)
+  }
 }
 
 // Extends the timeline toward `limit`, stopping early if a signal expires or the rest runs out.

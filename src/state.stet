@@ -23,6 +23,16 @@ pub fn State.phase(self, section: Str) -> Phase {
 }
 
 pub fn State.apply(edit self, event: Event) {
+  claim every section: Text {
+    before = (old self).phase(section)
+    @phase(section)
+      == if event.action is :in_section(name, action) and name == section {
+        before.after(action)
+      } else {
+        before
+      }
+  }
+
   @signals.retain(signal => signal.expires > event.at)
   match event.action {
     :pause => @is_paused = true

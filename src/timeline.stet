@@ -31,11 +31,41 @@ pub type Timeline {
 
 pub fn Timeline.new(start: Second) -> Timeline { Timeline { start, end: start, spans: [] } }
 
+// No second from `limit` on counts toward the section.
+pub spec fn Timeline.is_over_by(self, section: Str, limit: Int) -> Bool {
+  every span in @spans {
+    if span.activity.section == section { span.end <= limit }
+  }
+}
+
+pub spec fn Timeline.seconds(self, section: Str, label: Label) -> Int {
+  @spans.sum(span => if span.activity.section == section and span.activity.label == label {
+    span.end - span.start
+  } else {
+    0
+  })
+}
+
 // Labels the seconds from the timeline's end up to `until`.
 pub fn Timeline.extend(edit self, until: Second, activity: Activity) {
   require @end < until
 
   claim @start == old @start and @end == until
+  claim every section: Text, limit: Int {
+    if activity.section != section and (old self).is_over_by(section, limit) {
+      @is_over_by(section, limit)
+    }
+  }
+
+  claim every section: Text, label: Label {
+    added = if activity.section == section and activity.label == label {
+      until - old @end
+    } else {
+      0
+    }
+
+    @seconds(section, label) == (old self).seconds(section, label) + added
+  }
 
   if edit @spans.last() is some(last) and last.activity == activity {
     last.end = until
@@ -48,6 +78,8 @@ pub fn Timeline.extend(edit self, until: Second, activity: Activity) {
 
 // Counts a section's seconds that have this label.
 pub fn Timeline.total(self, section: Str, label: Label) -> Int {
+  claim result == @seconds(section, label)
+
   @total_before(@end, section, label)
 }
 
