@@ -15,6 +15,12 @@ pub data Cutoff {
 }
 
 pub fn answers_to(section: Str, events: [Event]) -> List<Answer> {
+  claim every event in events {
+    if event.action is :in_section(name, :answer(_, question)) and name == section {
+      result.has(Answer { at: event.at, line: event.line, question })
+    }
+  }
+
   events.filter_map(event => {
     :in_section(name, :answer(_, question)) = event.action else return none
     if name == section { Answer { at: event.at, line: event.line, question } } else { none }
@@ -35,6 +41,20 @@ pub fn find(
   timeline: Timeline,
   window: Seconds,
 ) -> List<Cutoff> {
+  claim every closure in closures {
+    is_premature =
+      closure.ending == :locked and timeline.total_before(closure.at, section, :working) < allowed
+    is_premature == any cutoff in result { cutoff.lock == closure }
+  }
+
+  claim every cutoff in result {
+    every answer in answers {
+      is_just_after = cutoff.lock.at <= answer.at <= cutoff.lock.at + window
+      had_reopened = cutoff.lock.reopened_at is some(at) and at < answer.at
+      cutoff.late_answers.has(answer) == (is_just_after and not had_reopened)
+    }
+  }
+
   closures.filter_map(closure => {
     owed = allowed - timeline.total_before(closure.at, section, :working)
     if closure.ending == :locked and owed > 0 {

@@ -47,6 +47,11 @@ fn judge(allowed: Int, working: Int, history: History, offered: Int) -> Verdict 
     result is :short(shortfall) and working + shortfall == allowed
   }
 
+  // The office is never asked to make up more than is missing.
+  claim if result is :short(shortfall) | :reopened_briefly(shortfall, _) {
+    0 < shortfall <= allowed - working
+  }
+
   if working >= allowed { return :given }
 
   missing = allowed - working

@@ -1,5 +1,6 @@
 import ./events { Action, SectionAction }
-import ./timeline { Second }
+import ./model { Short, Step }
+import ./timeline { Activity, Second }
 
 // Audits an essay that allows 90 seconds. The student's one page load, at second 0, is trusted
 // throughout.
@@ -110,4 +111,36 @@ test "submitting doesn't waive the time that a brief reopening never offered" {
   expect essay(brief + [(78, :submit), (79, :extension(20))]).verdict == :reopened_briefly(20, 2)
   expect essay(brief + [(75, :extension(20)), (78, :submit)]).verdict == :submitted(22)
   expect essay([(60, :lock), (70, :reopen), (78, :submit)]).verdict == :submitted(22)
+}
+
+test "shortfalls and cutoffs match the model's seconds" (
+  steps: List<Step>,
+  extra: Short,
+  rest: Short,
+) {
+  events = model.events_of(steps)
+  allowance = Allowance { standard: 5, extra, rest }
+  both = Map<Text, Allowance>.of_pairs([("essay", allowance), ("quiz", allowance)])
+  finding = audit(both, events, Policy { heartbeat_timeout: 9, late_window: 9 }).findings[0]
+
+  seconds = model.seconds_of(events, rest, 9)
+  working = Activity { section: "essay", label: :working }
+  var is_closed = false, shortfall: Int? = none, expected = List<(Int, Int)>()
+  for event in events {
+    :in_section("essay", action) = event.action else continue
+    owed = 5 + extra - seconds[..event.at - events[0].at].count(second => second == working)
+    if action is :lock and not is_closed and owed > 0 {
+      expected.push((event.line, owed))
+      shortfall = owed
+    }
+
+    if action is :lock | :submit { is_closed = true }
+    if action is :reopen {
+      is_closed = false
+      shortfall = none
+    }
+  }
+
+  expect finding.cutoffs.map(cutoff => (cutoff.lock.line, cutoff.owed)) == expected
+  expect shortfall == if finding.verdict is :short(found) { some(found) } else { none }
 }
