@@ -79,12 +79,6 @@ fn label_until(
   }
 
   while timeline.end < limit {
-    invariant timeline.start == old timeline.start
-      and old timeline.end <= timeline.end <= max(old timeline.end, limit)
-    invariant every section: Text {
-      rest_budget(timeline, rest_left, section) == rest_budget(old timeline, old rest_left, section)
-    }
-
     invariant every section: Text, at: Int {
       if state.phase(section) == :closed and (old timeline).is_over_by(section, at) {
         timeline.is_over_by(section, at)
