@@ -21,3 +21,29 @@
 5. If my section was locked for good before I had my time, every missing second is reported.
 6. Every answer of mine that arrived just after a premature cutoff is listed.
 7. No more of my pauses is called permitted rest than my allowance gives.
+
+## Other rules that a user would notice
+- A sitting is one student's events for one exam, so a retake needs its own exam name.
+- Names of students, exams, sections and devices have to match exactly, apart from spaces around
+  them.
+- Events are ordered by their exact time, and ties by their line. Time is then counted in whole
+  seconds.
+- A percentage of extra time is rounded up to a whole second. There's no tolerance, so one missing
+  second is a shortfall.
+- Time and rest left over in one section don't carry to another.
+- If several sections are open, a second goes to one that a healthy device is showing. Among those,
+  or if there are none, it goes to the one with the latest opening, page or answer.
+- A pause or a lockout lasts until it's ended, even into the next section. A lockout during a pause
+  uses up no rest.
+- An answer to an open section is also a healthy signal from its device.
+- Of a lock and a submission, the first says how the section ended. A section that's locked before
+  it opens is short by its whole allowance.
+- An answer or an extension in the same second as a lock or a reopening counts as arriving while the
+  section was locked.
+- A cutoff is listed even if the time was made up later. Its answers from after the late window are
+  only counted.
+- An answer during a pause or a lockout, or an `open` for a closed section, doesn't end that state.
+  The report gives a caution at the first of each kind.
+- A sitting with no allowances is left out and counted. A section with none is shown as
+  undetermined, with no permitted rest.
+- One row that can't be understood stops the whole report, even if it's another student's.
