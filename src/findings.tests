@@ -1,5 +1,5 @@
 import ./events { Action, SectionAction }
-import ./model { Short, Step }
+import ./model { Kind, Short, Sitting, Step }
 import ./timeline { Activity, Second }
 
 // Audits an essay that allows 90 seconds. The student's one page load, at second 0, is trusted
@@ -143,4 +143,57 @@ test "shortfalls and cutoffs match the model's seconds" (
 
   expect finding.cutoffs.map(cutoff => (cutoff.lock.line, cutoff.owed)) == expected
   expect shortfall == if finding.verdict is :short(found) { some(found) } else { none }
+}
+
+// The two sections have different allowances, so that neither can be judged by the other's.
+fn expect_findings_of_model(steps: [Step], extra: Short, rest: Short, window: Short) {
+  events = model.events_of(steps)
+  allowances = Map<Text, Allowance>.of_pairs([
+    ("essay", Allowance { standard: 5, extra, rest }),
+    ("quiz", Allowance { standard: 20, extra, rest }),
+  ])
+
+  seconds = model.seconds_of(events, rest, 9)
+  expected = allowances.map((section, allowance) => {
+    sitting = Sitting(events, seconds, section, allowance.standard + allowance.extra)
+    Finding {
+      section,
+      allowance,
+      verdict: sitting.verdict(),
+      cutoffs: sitting.cutoffs(window),
+      extensions: sitting.extensions(),
+    }
+  })
+
+  policy = Policy { heartbeat_timeout: 9, late_window: window }
+  expect audit(allowances, events, policy).findings == expected
+}
+
+test "verdicts, late answers and extensions match the model's" (
+  steps: List<Step>,
+  extra: Short,
+  rest: Short,
+  window: Short,
+) {
+  expect_findings_of_model(steps, extra, rest, window)
+}
+
+// Drawn logs seldom put a lock, an extension, a reopening and a submission in just the right order.
+test "every four events around a lock, with and without ties, match the model" {
+  set_time_limit(120s)
+  kinds: List<Kind> = [:lock, :submit, :reopen, :extension, :answer]
+  choices = kinds.flat_map(kind => [essay_step(0, kind), essay_step(2, kind)])
+  first = each(choices)
+  for second in choices {
+    for third in choices {
+      for fourth in choices {
+        steps = [essay_step(0, :page), first, second, third, fourth]
+        expect_findings_of_model(steps, extra: 1, rest: 0, window: 2)
+      }
+    }
+  }
+}
+
+fn essay_step(wait: Short, kind: Kind) -> Step {
+  Step { wait, kind, section: :essay, device: :laptop }
 }

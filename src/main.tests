@@ -119,6 +119,14 @@ test "bad input gets a message and no report" with scenarios {
   })
 }
 
+test "a closed pipe ends the report quietly, but not as a success" with scenarios {
+  with_tool(() => {
+    process = scenarios.start_command("allowances log", has_piped_output: true)
+    process.close_output()
+    expect process.wait_for_exit(1m) == 141 and process.stderr() == ""
+  })
+}
+
 test "a name can't forge a line of the report" with scenarios {
   with_tool(() => {
     write_file("allowances", allowances_csv.replace("bob", "\"b\n\u{1b}b\""))

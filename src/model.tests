@@ -1,7 +1,11 @@
-// Generated sittings, and a slow model that labels each second by searching the log afresh. The
-// model shares only types with the program.
+// Generated sittings, and a slow model that labels each second and judges each section by searching
+// the log afresh. The model shares only types with the program.
+import ./cutoffs { Answer, Cutoff }
 import ./events { Action, Event, SectionAction }
-import ./timeline { Activity, Label }
+import ./extensions { Extension, Outcome }
+import ./findings { Verdict }
+import ./history { Closure }
+import ./timeline { Activity, Label, Second }
 
 pub type Section = essay | quiz
 pub type Device = laptop | phone
@@ -43,7 +47,7 @@ fn Step.action(self) -> Action {
     :failed_page => :page(device, false)
     :heartbeat => :heartbeat(device, true)
     :failed_heartbeat => :heartbeat(device, false)
-    :answer => :answer(device, "q")
+    :answer => :answer(device, "q{@wait}")
   }
 
   :in_section(@section.name, action)
@@ -128,4 +132,120 @@ pub fn seconds_of(events: [Event], rest: Int, timeout: Int) -> List<Activity> {
   }
 
   seconds
+}
+
+// One section's events, and the whole sitting's activity for each second from `start` on.
+pub data Sitting {
+  section: Text,
+  allowed: Int,
+  log: List<Entry>,
+  start: Int,
+  seconds: List<Activity>,
+}
+
+pub data Entry { at: Second, line: Int, action: SectionAction }
+
+pub fn Sitting.new(events: [Event], seconds: [Activity], section: Str, allowed: Int) -> Sitting {
+  log = events.filter_map(event => {
+    :in_section(name, action) = event.action else return none
+    if name == section { Entry { at: event.at, line: event.line, action } } else { none }
+  })
+
+  Sitting { section, allowed, log, start: events.first()?.at else 0, seconds }
+}
+
+fn Sitting.owed_at(self, now: Int) -> Int {
+  working = Activity { section: @section, label: :working }
+  @allowed - @seconds[..now - @start].count(second => second == working)
+}
+
+// A section closes at the first lock or submission of each stretch between reopenings.
+fn Sitting.closures(self) -> List<Closure> {
+  var closures = List<Closure>()
+  for index, entry in @log {
+    if entry.action is not :lock | :submit { continue }
+    previous = @log[..index].last_where(other => other.action is :lock | :submit | :reopen)
+    if previous?.action is some(:lock | :submit) { continue }
+
+    closures.push(Closure {
+      at: entry.at,
+      line: entry.line,
+      ending: if entry.action is :lock { :locked } else { :submitted },
+      reopened_at: @log[index..].first_where(other => other.action is :reopen)?.at,
+    })
+  }
+
+  closures
+}
+
+// Returns the seconds, up to `last`, in which something counts as arriving while it was closed.
+fn closed_seconds(closure: Closure, last: Int) -> List<Int> {
+  List.filled_by((closure.reopened_at else last) - closure.at + 1, offset => closure.at + offset)
+}
+
+pub fn Sitting.cutoffs(self, window: Int) -> List<Cutoff> {
+  var cutoffs = List<Cutoff>()
+  for lock in @closures() {
+    if lock.ending != :locked or @owed_at(lock.at) < 1 { continue }
+
+    var cutoff = Cutoff { lock, owed: @owed_at(lock.at), late_answers: [], later_count: 0 }
+    for entry in @log {
+      :answer(_, question) = entry.action else continue
+      delay = closed_seconds(lock, @start + @seconds.size).find(entry.at) else continue
+      if delay > window {
+        cutoff.later_count += 1
+      } else {
+        cutoff.late_answers.push(Answer { at: entry.at, line: entry.line, question })
+      }
+    }
+
+    cutoffs.push(cutoff)
+  }
+
+  cutoffs
+}
+
+pub fn Sitting.extensions(self) -> List<Extension> {
+  var extensions = List<Extension>()
+  for entry in @log {
+    :extension(length) = entry.action else continue
+    during = @closures()
+      .last_where(closure => closed_seconds(closure, @start + @seconds.size).has(entry.at))
+    outcome: Outcome = match during {
+      none => :in_time
+      some(closure) => if closure.reopened_at is none { :never_reopened } else { :reopened }
+    }
+
+    extensions.push(Extension { at: entry.at, line: entry.line, length, outcome })
+  }
+
+  extensions
+}
+
+pub fn Sitting.verdict(self) -> Verdict {
+  missing = @owed_at(@start + @seconds.size)
+  if missing <= 0 { return :given }
+
+  closures = @closures().reversed()
+  if closures.is_empty() or closures[0].reopened_at is not none {
+    has_opened = @log.any(entry => entry.action is not :heartbeat(_, _) | :extension(_))
+    return if has_opened { :unfinished(missing) } else { :not_opened }
+  }
+
+  if closures[0].ending == :locked { return :short(missing) }
+  if closures.get(1) is some(lock) and lock.ending == :locked {
+    var extended = 0
+    for entry in @log {
+      if entry.action is :extension(length) and lock.at <= entry.at < closures[0].at {
+        extended += length
+      }
+    }
+
+    never_offered = min(@owed_at(lock.at) - extended, missing)
+    if extended > 0 and never_offered > 0 {
+      return :reopened_briefly(never_offered, missing - never_offered)
+    }
+  }
+
+  :submitted(missing)
 }

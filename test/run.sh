@@ -23,3 +23,11 @@ code=0
 "$PROGRAM" allowances.csv missing.csv 2> error || code=$?
 test "$code" = 2
 grep -qF 'no such file or folder' error
+
+# A report that's lost to a full disk isn't a success.
+if [ -e /dev/full ]; then
+  code=0
+  "$PROGRAM" allowances.csv log.csv > /dev/full 2> error || code=$?
+  test "$code" = 3
+  grep -qF 'the report is incomplete' error
+fi
