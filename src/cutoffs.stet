@@ -14,12 +14,27 @@ pub data Cutoff {
   later_count: Int,
 }
 
+pub spec fn is_logged(answer: Answer, section: Str, events: [Event]) -> Bool {
+  any event in events {
+    event.action is :in_section(name, :answer(_, question))
+      and name == section
+      and answer == Answer { at: event.at, line: event.line, question }
+  }
+}
+
+pub spec fn is_just_after(answer: Answer, lock: Closure, window: Int) -> Bool {
+  had_reopened = lock.reopened_at is some(at) and at < answer.at
+  lock.at <= answer.at <= lock.at + window and not had_reopened
+}
+
 pub fn answers_to(section: Str, events: [Event]) -> List<Answer> {
   claim every event in events {
     if event.action is :in_section(name, :answer(_, question)) and name == section {
       result.has(Answer { at: event.at, line: event.line, question })
     }
   }
+
+  claim every answer in result { is_logged(answer, section, events) }
 
   events.filter_map(event => {
     :in_section(name, :answer(_, question)) = event.action else return none
@@ -28,6 +43,11 @@ pub fn answers_to(section: Str, events: [Event]) -> List<Answer> {
 }
 
 fn Cutoff.new(lock: Closure, owed: Int, answers: [Answer], window: Seconds) -> Cutoff {
+  claim result.lock == lock and result.owed == owed
+  claim every answer: Answer {
+    result.late_answers.has(answer) == (answers.has(answer) and is_just_after(answer, lock, window))
+  }
+
   while_locked = answers.filter(answer => lock.includes(answer.at))
   late_answers = while_locked.filter(answer => answer.at - lock.at <= window)
   Cutoff { lock, owed, late_answers, later_count: while_locked.size - late_answers.size }
@@ -42,16 +62,24 @@ pub fn find(
   window: Seconds,
 ) -> List<Cutoff> {
   claim every closure in closures {
-    is_premature =
-      closure.ending == :locked and timeline.total_before(closure.at, section, :working) < allowed
-    is_premature == any cutoff in result { cutoff.lock == closure }
+    if closure.ending == :locked
+        and timeline.count_before(closure.at, section, :working) < allowed {
+      any cutoff in result { cutoff.lock == closure }
+    }
   }
 
   claim every cutoff in result {
-    every answer in answers {
-      is_just_after = cutoff.lock.at <= answer.at <= cutoff.lock.at + window
-      had_reopened = cutoff.lock.reopened_at is some(at) and at < answer.at
-      cutoff.late_answers.has(answer) == (is_just_after and not had_reopened)
+    working = timeline.count_before(cutoff.lock.at, section, :working)
+    closures.has(cutoff.lock)
+      and cutoff.lock.ending == :locked
+      and cutoff.owed > 0
+      and working + cutoff.owed == allowed
+  }
+
+  claim every cutoff in result {
+    every answer: Answer {
+      cutoff.late_answers.has(answer)
+        == (answers.has(answer) and is_just_after(answer, cutoff.lock, window))
     }
   }
 

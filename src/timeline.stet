@@ -1,4 +1,5 @@
 // A sitting's seconds, each with one label.
+part proofs/timeline
 
 // A time, in whole seconds since 1970. The range holds every Moment.
 pub type Second = Int where -(1 << 40) <= it <= 1 << 40
@@ -38,6 +39,16 @@ pub spec fn Timeline.is_over_by(self, section: Str, limit: Int) -> Bool {
   }
 }
 
+pub spec fn Timeline.activity_at(self, second: Int) -> Activity? {
+  @spans.last_where(span => span.covers(second))?.activity
+}
+
+// Counts, one by one, the section's seconds before `limit` that have this label.
+pub spec fn Timeline.count_before(self, limit: Int, section: Text, label: Label) -> Int {
+  range_list(@start, max(@start, limit))
+    .count(second => @activity_at(second) == Activity { section, label })
+}
+
 pub spec fn Timeline.seconds(self, section: Str, label: Label) -> Int {
   @spans.sum(span => if span.activity.section == section and span.activity.label == label {
     span.end - span.start
@@ -51,6 +62,11 @@ pub fn Timeline.extend(edit self, until: Second, activity: Activity) {
   require @end < until
 
   claim @start == old @start and @end == until
+  claim every second: Int {
+    @activity_at(second)
+      == if old @end <= second < until { some(activity) } else { (old self).activity_at(second) }
+  }
+
   claim every section: Text, limit: Int {
     if activity.section != section and (old self).is_over_by(section, limit) {
       @is_over_by(section, limit)
@@ -79,11 +95,16 @@ pub fn Timeline.extend(edit self, until: Second, activity: Activity) {
 // Counts a section's seconds that have this label.
 pub fn Timeline.total(self, section: Str, label: Label) -> Int {
   claim result == @seconds(section, label)
+  claim result == @count_before(@end, section, label)
 
   @total_before(@end, section, label)
 }
 
 pub fn Timeline.total_before(self, limit: Second, section: Str, label: Label) -> Int {
+  claim result == @count_before(limit, section, label)
+
+  proof lengths_count_seconds(self, limit, section, label)
+
   @spans.sum(span => {
     is_wanted = span.activity.section == section and span.activity.label == label
     if is_wanted and span.start < limit { min(span.end, limit) - span.start } else { 0 }
