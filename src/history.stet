@@ -1,5 +1,6 @@
 // When one section closed and reopened.
 import ./events { Event, Phase, SectionAction }
+import ./facts
 import ./timeline { Second }
 
 pub type Ending = locked | submitted
@@ -16,14 +17,43 @@ pub type History { pub readonly phase: Phase = :waiting, pub readonly closures: 
 
 // The events are a whole sitting's, in time order.
 pub fn History.new(events: [Event], section: Str) -> History {
+  // It has each closure that the log shows, once and in order, with the reopening that ended it.
+  claim result.closures == facts.closures(events, events.size, section)
+  claim (result.phase == :closed) == facts.is_closed(events, section)
+  claim (result.phase == :open) == facts.is_open(events, section)
+  claim every closure: Closure {
+    (result.final_closure() == closure)
+      == (result.closures.has(closure) and closure.reopened_at is none)
+  }
+
   var history = History {}
-  for event in events {
+  for index, event in events {
+    invariant (history.phase == :closed) == facts.is_closed(events[..index], section)
+    invariant (history.phase == :open) == facts.is_open(events[..index], section)
+    invariant history.phase != :closed or not history.closures.is_empty()
+    invariant every at, closure in history.closures {
+      (closure.reopened_at is none)
+        == (history.phase == :closed and at == history.closures.size - 1)
+    }
+
+    invariant history.if_reopened_at(facts.next_reopening(events, index, section))
+      == facts.closures(events, index, section)
+
+    proof facts.phase_after_one_more(events, index, section)
+
     if event.action is :in_section(name, action) and name == section {
       history.record(event.at, event.line, action)
     }
   }
 
   history
+}
+
+// The closures as they'll be once the section reopens at this time, if it's closed now.
+spec fn History.if_reopened_at(self, reopened_at: Second?) -> [Closure] {
+  last = @closures.last() else return []
+  if @phase != :closed { return @closures }
+  @closures[..@closures.size - 1] + [Closure { ..last, reopened_at }]
 }
 
 // Only the event that closes a section says how it ended, so a platform may submit a locked
