@@ -20,6 +20,16 @@ pub spec fn is_closed(past: [Event], section: Str) -> Bool {
   }
 }
 
+// A lock closed the section, and it never reopened.
+pub spec fn is_locked_for_good(events: [Event], section: Str) -> Bool {
+  any index in 0..events.size {
+    events[index].action is :in_section(name, :lock)
+      and name == section
+      and not is_closed(events[..index], section)
+      and every later in index + 1..events.size { not reopens(events[later], section) }
+  }
+}
+
 // The section has been opened in some way, and isn't closed.
 pub spec fn is_open(past: [Event], section: Str) -> Bool {
   has_opened = any event in past {

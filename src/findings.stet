@@ -1,9 +1,10 @@
 // Sets the time that each section gave beside the time that it should have.
 import ./allowances { Allowance }
 import ./conflicts { Conflict }
-import ./cutoffs { Cutoff }
+import ./cutoffs { Answer, Cutoff }
 import ./events { Event, Seconds }
 import ./extensions { Extension }
+import ./facts
 import ./history { History }
 import ./replay
 import ./timeline { Timeline }
@@ -29,6 +30,58 @@ pub data Finding {
 }
 
 pub data Audit { timeline: Timeline, findings: List<Finding>, conflicts: List<Conflict> }
+
+// The part of the allowance that the section's working seconds before `limit` leave uncovered.
+spec fn Finding.owed_at(self, limit: Int, timeline: Timeline) -> Int {
+  allowance = @allowance else return 0
+  allowance.standard + allowance.extra - timeline.count_before(limit, @section, :working)
+}
+
+// The time is called given just when none is missing. A section that's locked for good before then
+// is short by every missing second, whatever extensions were granted, and no shortfall is larger.
+spec fn Finding.has_fair_verdict(self, events: [Event], timeline: Timeline) -> Bool {
+  missing = @owed_at(timeline.end, timeline)
+  is_cut_short = missing > 0 and facts.is_locked_for_good(events, @section)
+  match @verdict {
+    :no_allowance => @allowance is none
+    :given => @allowance is not none and missing <= 0
+    :short(shortfall) => is_cut_short and shortfall == missing
+    :reopened_briefly(shortfall, unused) =>
+      not is_cut_short and shortfall > 0 and unused >= 0 and shortfall + unused == missing
+    :submitted(seconds) | :unfinished(seconds) =>
+      not is_cut_short and missing > 0 and seconds == missing
+    :not_opened => not is_cut_short and missing > 0
+  }
+}
+
+// Its cutoffs are just the log's locks that closed the section while time was owed.
+spec fn Finding.has_exact_cutoffs(self, events: [Event], timeline: Timeline) -> Bool {
+  none_is_lost = every index in 0..events.size {
+    if facts.closure_at(events, index, @section) is some(lock)
+        and lock.ending == :locked
+        and @owed_at(lock.at, timeline) > 0 {
+      any cutoff in @cutoffs { cutoff.lock == lock }
+    }
+  }
+
+  none_is_lost and every cutoff in @cutoffs {
+    cutoff.lock.ending == :locked
+      and cutoff.owed > 0
+      and cutoff.owed == @owed_at(cutoff.lock.at, timeline)
+      and any index in 0..events.size { facts.closure_at(events, index, @section) == cutoff.lock }
+  }
+}
+
+// Each cutoff lists just the answers to its own section that arrived just after it.
+spec fn Finding.has_exact_late_answers(self, events: [Event], window: Int) -> Bool {
+  every cutoff in @cutoffs {
+    every answer: Answer {
+      cutoff.late_answers.has(answer)
+        == (cutoffs.is_logged(answer, @section, events)
+          and cutoffs.is_just_after(answer, cutoff.lock, window))
+    }
+  }
+}
 
 // Returns how much of the allowance a student who submitted could have had. The log doesn't show
 // the timer, so that's taken to be all of it, unless the section was last cut off and then reopened
@@ -76,6 +129,11 @@ fn examine(
   timeline: Timeline,
   policy: Policy,
 ) -> Finding {
+  claim result.section == section and result.allowance == allowance
+  claim result.has_fair_verdict(events, timeline)
+  claim result.has_exact_cutoffs(events, timeline)
+  claim result.has_exact_late_answers(events, policy.late_window)
+
   var finding = Finding { section, allowance, verdict: :no_allowance }
   history = History(events, section)
   finding.extensions = extensions.find(section, events, history)
@@ -92,6 +150,21 @@ fn examine(
 // Examines each section that has an allowance, and then any others that the log names. The events
 // are in time order.
 pub fn audit(allowances: Map<Text, Allowance>, events: [Event], policy: Policy) -> Audit {
+  claim every section, _ in allowances {
+    any finding in result.findings { finding.section == section }
+  }
+
+  claim every finding in result.findings {
+    finding.allowance == allowances.get(finding.section)
+      and finding.has_fair_verdict(events, result.timeline)
+      and finding.has_exact_cutoffs(events, result.timeline)
+      and finding.has_exact_late_answers(events, policy.late_window)
+  }
+
+  claim every section: Text {
+    result.timeline.seconds(section, :rest) <= (allowances.get(section)?.rest else 0)
+  }
+
   rest = Map.of_pairs(allowances.map((section, allowance) => (section, allowance.rest)))
   timeline = replay.rebuild(events, rest, policy.heartbeat_timeout)
   var sections = Set.of(allowances.keys())

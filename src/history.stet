@@ -26,6 +26,8 @@ pub fn History.new(events: [Event], section: Str) -> History {
       == (result.closures.has(closure) and closure.reopened_at is none)
   }
 
+  claim (result.final_closure()?.ending == :locked) == facts.is_locked_for_good(events, section)
+
   var history = History {}
   for index, event in events {
     invariant (history.phase == :closed) == facts.is_closed(events[..index], section)
