@@ -1,8 +1,14 @@
 // What a log says, as terms for claims. Each is a search of the events themselves, and shares only
 // types with the code that it judges. `past` is a sitting's events so far, in time order.
-import ./events { Event }
+part proofs/facts
+
+import ./events { Action, Event }
 import ./history { Closure }
-import ./timeline { Second }
+import ./timeline { Activity, Second, Timeline }
+
+pub spec fn is_in_order(events: [Event]) -> Bool {
+  every index in 1..events.size { events[index - 1].at <= events[index].at }
+}
 
 pub spec fn closes(event: Event, section: Str) -> Bool {
   event.action is :in_section(name, :lock | :submit) and name == section
@@ -84,10 +90,80 @@ pub spec fn closures(events: [Event], count: Int, section: Str) -> [Closure] {
   }
 }
 
-pub proof fn phase_after_one_more(events: [Event], index: Int, section: Str) {
-  require 0 <= index < events.size
+// `begin` has happened, and `end` hasn't since.
+pub spec fn is_in_force(past: [Event], begin: Action, end: Action) -> Bool {
+  any index in 0..past.size {
+    past[index].action == begin
+      and every later in index + 1..past.size { past[later].action != end }
+  }
+}
 
-  claim is_closed(events[..index + 1], section)
-    == (closes(events[index], section)
-      or (is_closed(events[..index], section) and not reopens(events[index], section)))
+pub spec fn is_paused(past: [Event]) -> Bool { is_in_force(past, :pause, :resume) }
+pub spec fn is_locked_out(past: [Event]) -> Bool { is_in_force(past, :lockout, :readmit) }
+
+// The event at this index shows that the section was usable on the device.
+pub spec fn vouches(past: [Event], index: Int, device: Str, section: Str) -> Bool {
+  match past.get(index)?.action {
+    some(:in_section(name, :page(from, is_healthy) | :heartbeat(from, is_healthy))) => {
+      from == device and name == section and is_healthy
+    }
+    some(:in_section(name, :answer(from, _))) => {
+      from == device and name == section and not is_closed(past[..index], name)
+    }
+    else => false
+  }
+}
+
+// The event at this index shows that the device disconnected, failed or left the section.
+pub spec fn interrupts(past: [Event], index: Int, device: Str, section: Str) -> Bool {
+  match past.get(index)?.action {
+    some(:disconnect(from)) => from == device
+    some(:in_section(name, :page(from, is_healthy) | :heartbeat(from, is_healthy))) => {
+      from == device and (name != section or not is_healthy)
+    }
+    some(:in_section(name, :answer(from, _))) => {
+      from == device and name != section and not is_closed(past[..index], name)
+    }
+    else => false
+  }
+}
+
+// Something vouched for the device less than `timeout` ago, and nothing has interrupted it since.
+pub spec fn is_showing(past: [Event], device: Str, section: Str, now: Int, timeout: Int) -> Bool {
+  any index in 0..past.size {
+    vouches(past, index, device, section)
+      and now < past[index].at + timeout
+      and every later in index + 1..past.size { not interrupts(past, later, device, section) }
+  }
+}
+
+pub spec fn could_work(past: [Event], section: Str, now: Int, timeout: Int) -> Bool {
+  is_open(past, section)
+    and not is_paused(past)
+    and not is_locked_out(past)
+    and any device: Text { is_showing(past, device, section, now, timeout) }
+}
+
+// A second is working time just when the student could work on some section, and it then counts
+// toward such a section. It's rest only during a pause.
+pub spec fn bears_out(past: [Event], activity: Activity, now: Int, timeout: Int) -> Bool {
+  if activity.label == :working {
+    return activity.section is some(section) and could_work(past, section, now, timeout)
+  }
+
+  (activity.label != :rest or (is_paused(past) and not is_locked_out(past)))
+    and every section: Text { not could_work(past, section, now, timeout) }
+}
+
+pub spec fn logged_by(events: [Event], now: Int) -> [Event] {
+  events.filter(event => event.at <= now)
+}
+
+// Each second of the timeline is borne out by the events up to and including that second.
+pub spec fn is_true_to(timeline: Timeline, events: [Event], timeout: Int) -> Bool {
+  opaque
+  every now in timeline.start..timeline.end {
+    timeline.activity_at(now) is some(activity)
+      and bears_out(logged_by(events, now), activity, now, timeout)
+  }
 }

@@ -1,11 +1,10 @@
 // Rebuilds a sitting's timeline by replaying its events.
-import ./events { Event, Seconds }
-import ./state { State }
-import ./timeline { Activity, Second, Timeline }
+part proofs/replay
 
-spec fn is_in_order(events: [Event]) -> Bool {
-  every index in 1..events.size { events[index - 1].at <= events[index].at }
-}
+import ./events { Event, Seconds }
+import ./facts { is_in_order }
+import ./state { State, explains_as_log_does, keeps_reflecting }
+import ./timeline { Activity, Second, Timeline }
 
 // The time of the section's first lock or submission that no reopening follows.
 spec fn closed_for_good_at(events: [Event], section: Str) -> Int? {
@@ -24,6 +23,9 @@ pub fn rebuild(events: [Event], rest: Map<Text, Seconds>, heartbeat_timeout: Sec
   claim if not events.is_empty() and is_in_order(events) {
     result.start == events[0].at and result.end == events[events.size - 1].at
   }
+
+  // A second is working time just when the log shows that the student could work.
+  claim if is_in_order(events) { facts.is_true_to(result, events, heartbeat_timeout) }
 
   // Unless a section reopens, nothing adds a second to it after it closes, not even an extension.
   claim every section: Text {
@@ -49,8 +51,21 @@ pub fn rebuild(events: [Event], rest: Map<Text, Seconds>, heartbeat_timeout: Sec
       }
     }
 
+    invariant state.heartbeat_timeout == heartbeat_timeout
+    invariant if is_in_order(events) { state.reflects(events[..index], timeline.end) }
+    invariant if is_in_order(events) { facts.is_true_to(timeline, events, heartbeat_timeout) }
+
+    spec labeled = timeline
+    spec before = state
     label_until(edit timeline, edit rest_left, state, event.at)
+    prove if is_in_order(events) { facts.is_true_to(timeline, events, heartbeat_timeout) } by {
+      stays_true(labeled, timeline, state, events, index)
+    }
+
     state.apply(event)
+    prove if is_in_order(events) { state.reflects(events[..index + 1], event.at) } by {
+      keeps_reflecting(before, state, events, index, labeled.end)
+    }
   }
 
   timeline
@@ -68,6 +83,7 @@ fn label_until(
   limit: Second,
 ) {
   claim timeline.start == old timeline.start and timeline.end == max(old timeline.end, limit)
+  claim continues(timeline, old timeline, state)
   claim every section: Text {
     rest_budget(timeline, rest_left, section) == rest_budget(old timeline, old rest_left, section)
   }
@@ -79,6 +95,7 @@ fn label_until(
   }
 
   while timeline.end < limit {
+    invariant old timeline.end <= timeline.end and continues(timeline, old timeline, state)
     invariant every section: Text, at: Int {
       if state.phase(section) == :closed and (old timeline).is_over_by(section, at) {
         timeline.is_over_by(section, at)
@@ -97,6 +114,8 @@ fn label_next_span(
   limit: Second,
 ) {
   require timeline.end < limit
+
+  claim continues(timeline, old timeline, state)
 
   now = timeline.end
   section = state.current_section(now)

@@ -1,6 +1,9 @@
 // What the events so far say about a sitting, and the rule that labels a second from that.
+part proofs/state
+
 import ./events { Event, Phase, Seconds, SectionAction }
-import ./timeline { Label, Second }
+import ./facts
+import ./timeline { Activity, Label, Second }
 
 // A device's latest signal, which is trusted up to, but not including, `expires`.
 pub data Signal { device: Text, section: Text, is_healthy: Bool, expires: Int }
@@ -32,6 +35,8 @@ pub fn State.apply(edit self, event: Event) {
         before
       }
   }
+
+  claim @follows(old self, event)
 
   @signals.retain(signal => signal.expires > event.at)
   match event.action {
@@ -79,11 +84,20 @@ fn State.has_signal(self, now: Second, section: Str, is_healthy: Bool) -> Bool {
   })
 }
 
+pub spec fn State.allows_work(self, section: Str, now: Int) -> Bool {
+  @open_sections.has(section) and not @is_paused and not @is_locked_out and any signal in @signals {
+    signal.section == section and signal.is_healthy and now < signal.expires
+  }
+}
+
 // Chooses the one section that a second counts toward. Of the open sections, it prefers those that
 // a healthy device is showing, and then the one that the student turned to last.
 pub fn State.current_section(self, now: Second) -> Text? {
   claim (result is none) == @open_sections.is_empty()
   claim if result is some(section) { @open_sections.has(section) }
+  claim every name: Text {
+    if @allows_work(name, now) { result is some(section) and @allows_work(section, now) }
+  }
 
   @open_sections.last_where(name => @has_signal(now, name, is_healthy: true))
     else @open_sections.last()

@@ -1,0 +1,59 @@
+// How one more event changes what a log says.
+part of facts
+
+pub proof fn force_after_one_more(events: [Event], index: Int, begin: Action, end: Action) {
+  require 0 <= index < events.size
+
+  claim is_in_force(events[..index + 1], begin, end)
+    == (events[index].action == begin
+      or (is_in_force(events[..index], begin, end) and events[index].action != end))
+}
+
+pub proof fn showing_after_one_more(
+  events: [Event],
+  index: Int,
+  device: Str,
+  section: Str,
+  now: Int,
+  timeout: Int,
+) {
+  require 0 <= index < events.size
+
+  claim is_showing(events[..index + 1], device, section, now, timeout)
+    == ((vouches(events, index, device, section) and now < events[index].at + timeout)
+      or (is_showing(events[..index], device, section, now, timeout)
+        and not interrupts(events, index, device, section)))
+
+  prove every at in 0..=index {
+    vouches(events[..index + 1], at, device, section) == vouches(events, at, device, section)
+      and interrupts(events[..index + 1], at, device, section)
+        == interrupts(events, at, device, section)
+  }
+
+  prove every at in 0..index {
+    vouches(events[..index], at, device, section) == vouches(events, at, device, section)
+      and interrupts(events[..index], at, device, section)
+        == interrupts(events, at, device, section)
+  }
+}
+
+pub proof fn logged_by_is_prefix(events: [Event], count: Int, now: Int) {
+  require is_in_order(events) and 0 < count < events.size
+  require events[count - 1].at <= now < events[count].at
+
+  claim logged_by(events, now) == events[..count]
+
+  prove every event in events[..count] { event.at <= now }
+  prove every event in events[count..] { event.at > now }
+  prove events == events[..count] + events[count..]
+
+  filter_join(events[..count], events[count..], event => event.at <= now)
+}
+
+pub proof fn phase_after_one_more(events: [Event], index: Int, section: Str) {
+  require 0 <= index < events.size
+
+  claim is_closed(events[..index + 1], section)
+    == (closes(events[index], section)
+      or (is_closed(events[..index], section) and not reopens(events[index], section)))
+}
