@@ -147,9 +147,15 @@ fn examine(
   finding
 }
 
-// Examines each section that has an allowance, and then any others that the log names. The events
-// are in time order.
+// Examines each section that has an allowance, and then any others that the log names.
 pub fn audit(allowances: Map<Text, Allowance>, events: [Event], policy: Policy) -> Audit {
+  proved require facts.is_in_order(events)
+
+  claim if not events.is_empty() {
+    result.timeline.start == events[0].at and result.timeline.end == events[events.size - 1].at
+  }
+
+  claim facts.is_true_to(result.timeline, events, policy.heartbeat_timeout)
   claim every section, _ in allowances {
     any finding in result.findings { finding.section == section }
   }

@@ -3,13 +3,15 @@ import csv
 import time
 import ./allowances { SittingId }
 import ./events { Action, Event, SectionAction }
+import ./facts
 import ./rows
 
 // Each sitting's events, in time order.
 pub type Sittings = Map<SittingId, List<Event>>
 
 // An event with its exact time, which orders the events of one second.
-data Entry { moment: Moment, event: Event }
+type Entry { moment: Moment, event: Event }
+  claim @event.at == @moment.seconds()
 
 fn device(row: csv.Reader) -> Str { rows.required(row, "device") }
 
@@ -51,6 +53,10 @@ fn read_entry(row: csv.Reader) -> Entry {
 }
 
 pub fn parse(text: Str) -> Sittings {
+  claim if succeeds {
+    every _, events in result { facts.is_in_order(events) }
+  }
+
   var row = rows.open(text, ["time", "student", "exam", "section", "device", "event", "detail"])
   var by_sitting = Map<SittingId, List<Entry>>()
   while row.next() {
@@ -59,6 +65,8 @@ pub fn parse(text: Str) -> Sittings {
 
   var sittings: Sittings = Map()
   for id, edit entries in by_sitting {
+    invariant every _, events in sittings { facts.is_in_order(events) }
+
     entries.sort_by(entry => entry.moment)  // Ties keep the file's order.
     sittings[id] = replace(edit entries, []).map(entry => entry.event)
   }

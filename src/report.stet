@@ -6,6 +6,7 @@ import ./allowances { Allowances, SittingId }
 import ./conflicts { MissingEvent }
 import ./cutoffs { Cutoff }
 import ./extensions { Extension, Outcome }
+import ./facts
 import ./findings { Audit, Finding, Policy, Verdict }
 import ./log { Sittings }
 import ./timeline { Cause, Label, Second, Timeline }
@@ -174,6 +175,8 @@ fn summary(verdicts: [Verdict]) -> Text {
 }
 
 pub fn write(allowances: Allowances, sittings: Sittings, request: Request) -> Text {
+  proved require every _, events in sittings { facts.is_in_order(events) }
+
   var out = "", verdicts = List<Verdict>()
   for id, sections in allowances {
     if not request.wants(id) { continue }
