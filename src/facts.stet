@@ -101,6 +101,27 @@ pub spec fn is_in_force(past: [Event], begin: Action, end: Action) -> Bool {
 pub spec fn is_paused(past: [Event]) -> Bool { is_in_force(past, :pause, :resume) }
 pub spec fn is_locked_out(past: [Event]) -> Bool { is_in_force(past, :lockout, :readmit) }
 
+// Every device that was heard from has disconnected since.
+pub spec fn is_disconnected(past: [Event]) -> Bool {
+  every index, event in past {
+    if event.action
+        is :in_section(_, :page(device, _) | :heartbeat(device, _) | :answer(device, _)) {
+      any later in index + 1..past.size { past[later].action == :disconnect(device) }
+    }
+  }
+}
+
+// The student loads the section and then only thinks, while any devices send healthy heartbeats
+// often enough. Any event may end the log.
+pub spec fn is_silent(events: [Event], section: Str, timeout: Int) -> Bool {
+  events.size >= 2
+    and (events[0].action is :in_section(name, :page(_, true)) and name == section)
+    and every index in 1..events.size - 1 {
+      events[index].action is :in_section(other, :heartbeat(_, true)) and other == section
+    }
+    and every index in 1..events.size { 0 <= events[index].at - events[index - 1].at <= timeout }
+}
+
 // The event at this index shows that the section was usable on the device.
 pub spec fn vouches(past: [Event], index: Int, device: Str, section: Str) -> Bool {
   match past.get(index)?.action {

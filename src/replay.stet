@@ -71,6 +71,50 @@ pub fn rebuild(events: [Event], rest: Map<Text, Seconds>, heartbeat_timeout: Sec
   timeline
 }
 
+// The next two rules are worded from the student's side, so they also check `facts.is_true_to`.
+
+// A sitting of silence with healthy heartbeats is working time from its first second to its last.
+pub proof fn silence_counts_in_full(
+  events: [Event],
+  section: Text,
+  rest: Map<Text, Seconds>,
+  timeout: Seconds,
+) {
+  require facts.is_silent(events, section, timeout)
+
+  claim if rebuild(events, rest, timeout) returns timeline {
+    timeline.count_before(timeline.end, section, :working)
+      == events[events.size - 1].at - events[0].at
+  }
+
+  if rebuild(events, rest, timeout) returns rebuilt {
+    silence_is_working(events, section, rebuilt, timeout)
+  }
+}
+
+// No second is working time while the student is paused or locked out, or its section is closed, or
+// every device that was heard from has disconnected since.
+pub proof fn lost_time_is_never_working(
+  events: [Event],
+  section: Text,
+  now: Second,
+  rest: Map<Text, Seconds>,
+  timeout: Seconds,
+) {
+  require is_in_order(events)
+
+  past = facts.logged_by(events, now)
+
+  require facts.is_paused(past)
+    or facts.is_locked_out(past)
+    or facts.is_closed(past, section)
+    or facts.is_disconnected(past)
+
+  claim if rebuild(events, rest, timeout) returns timeline {
+    timeline.activity_at(now) != Activity { section, label: :working }
+  }
+}
+
 spec fn rest_budget(timeline: Timeline, rest_left: Map<Text, Seconds>, section: Str) -> Int {
   timeline.seconds(section, :rest) + (rest_left.get(section) else 0)
 }
