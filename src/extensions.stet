@@ -7,12 +7,30 @@ pub type Outcome = in_time | reopened | never_reopened
 
 pub data Extension { at: Second, line: Int, length: Seconds, outcome: Outcome }
 
+pub spec fn Extension.is_granted_by(self, event: Event, section: Str) -> Bool {
+  event.action is :in_section(name, :extension(length))
+    and name == section
+    and (event.at, event.line, length) == (@at, @line, @length)
+}
+
 fn outcome(at: Second, history: History) -> Outcome {
   if history.final_closure() is some(closure) and closure.at <= at { return :never_reopened }
   if history.closures.any(closure => closure.includes(at)) { :reopened } else { :in_time }
 }
 
 pub fn find(section: Str, events: [Event], history: History) -> List<Extension> {
+  claim every event in events {
+    if event.action is :in_section(name, :extension(_)) and name == section {
+      any extension in result { extension.is_granted_by(event, section) }
+    }
+  }
+
+  claim every extension in result {
+    is_too_late = history.final_closure() is some(closure) and closure.at <= extension.at
+    (extension.outcome == :never_reopened) == is_too_late
+      and any event in events { extension.is_granted_by(event, section) }
+  }
+
   events.filter_map(event => {
     :in_section(name, :extension(length)) = event.action else return none
     if name != section { return none }

@@ -70,6 +70,15 @@ pub spec fn closure_at(events: [Event], index: Int, section: Str) -> Closure? {
   }
 }
 
+// The section closed in or before this second, and never reopened.
+pub spec fn is_closed_for_good_by(events: [Event], section: Str, second: Int) -> Bool {
+  any index in 0..events.size {
+    closure_at(events, index, section) is some(closure)
+      and closure.at <= second
+      and closure.reopened_at is none
+  }
+}
+
 // The closures that begin among the first `count` events, in order.
 pub spec fn closures(events: [Event], count: Int, section: Str) -> [Closure] {
   decreases count

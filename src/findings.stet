@@ -83,6 +83,22 @@ spec fn Finding.has_exact_late_answers(self, events: [Event], window: Int) -> Bo
   }
 }
 
+// It lists just the section's own extensions. One is said to make up for nothing just when the
+// section had closed for good.
+spec fn Finding.has_exact_extensions(self, events: [Event]) -> Bool {
+  none_is_lost = every event in events {
+    if event.action is :in_section(name, :extension(_)) and name == @section {
+      any extension in @extensions { extension.is_granted_by(event, @section) }
+    }
+  }
+
+  none_is_lost and every extension in @extensions {
+    (extension.outcome == :never_reopened)
+        == facts.is_closed_for_good_by(events, @section, extension.at)
+      and any event in events { extension.is_granted_by(event, @section) }
+  }
+}
+
 // Returns how much of the allowance a student who submitted could have had. The log doesn't show
 // the timer, so that's taken to be all of it, unless the section was last cut off and then reopened
 // on extensions that were shorter than the time owed.
@@ -133,6 +149,7 @@ fn examine(
   claim result.has_fair_verdict(events, timeline)
   claim result.has_exact_cutoffs(events, timeline)
   claim result.has_exact_late_answers(events, policy.late_window)
+  claim result.has_exact_extensions(events)
 
   var finding = Finding { section, allowance, verdict: :no_allowance }
   history = History(events, section)
@@ -165,6 +182,7 @@ pub fn audit(allowances: Map<Text, Allowance>, events: [Event], policy: Policy) 
       and finding.has_fair_verdict(events, result.timeline)
       and finding.has_exact_cutoffs(events, result.timeline)
       and finding.has_exact_late_answers(events, policy.late_window)
+      and finding.has_exact_extensions(events)
   }
 
   claim every section: Text {
