@@ -50,6 +50,24 @@ test "a section with no allowance is reported after the others" {
     == [("essay", :not_opened), ("survey", :no_allowance)]
 }
 
+test "a pause that runs into the next section draws on that section's own rest" {
+  allowances = Map<Text, Allowance>.of_pairs([
+    ("essay", Allowance { standard: 60, extra: 0, rest: 10 }),
+    ("quiz", Allowance { standard: 60, extra: 0, rest: 25 }),
+  ])
+  log: List<(Second, Action)> = [
+    (0, :in_section("essay", :open)),
+    (0, :pause),
+    (4, :in_section("essay", :lock)),
+    (4, :in_section("quiz", :open)),
+    (50, :resume),
+  ]
+
+  events = log.map(((at, action)) => Event { at, line: 1, action })
+  timeline = audit(allowances, events, Policy { heartbeat_timeout: 60, late_window: 40 }).timeline
+  expect timeline.total("essay", :rest) == 4 and timeline.total("quiz", :rest) == 25
+}
+
 fn answer(question: Str) -> SectionAction { :answer("pc", question) }
 
 test "late answers are listed from the second of the lock to the end of the window" {

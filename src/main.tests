@@ -101,6 +101,46 @@ test "an answer outside the late window is only counted" with scenarios {
   })
 }
 
+test "the late window is five minutes unless it's set" with scenarios {
+  with_tool(() => {
+    write_file("log", log_csv.replace("09:04:12", "09:09:00"))
+    expect run_command("allowances log").stdout.contains("q2 (line 7) arrived 5m 00s later")
+    write_file("log", log_csv.replace("09:04:12", "09:09:01"))
+    expect run_command("allowances log").stdout.contains("Not listed: 1 answer from")
+  })
+}
+
+test "each sitting is judged by its own events and its own allowances" with scenarios {
+  allowances_text = """
+    student,exam,section,standard_minutes,extra_time,rest_minutes
+    ann,bio,essay,2,0,0
+    bob,bio,essay,3,0,0
+    ann,law,essay,4,0,0
+    """
+  log_text = """
+    time,student,exam,section,device,event,detail
+    2026-05-04T09:00:00Z,ann,law,essay,pc,page,
+    2026-05-04T09:00:00Z,bob,bio,essay,pc,page,
+    2026-05-04T09:00:00Z,ann,bio,essay,pc,page,
+    2026-05-04T09:00:10Z,bob,bio,essay,,lock,
+    2026-05-04T09:00:20Z,ann,bio,essay,,lock,
+    2026-05-04T09:00:30Z,ann,law,essay,,lock,
+    """
+  with_tool(() => {
+    write_file("allowances", allowances_text)
+    write_file("log", log_text)
+    stdout = run_command("allowances log").stdout
+    for (sitting, end, shortfall) in [
+      ("ann, bio", 20, "1m 40s"),
+      ("bob, bio", 10, "2m 50s"),
+      ("ann, law", 30, "3m 30s"),
+    ] {
+      heading = "{sitting}: 2026-05-04 09:00:00 to 2026-05-04 09:00:{end}"
+      expect stdout.contains("{heading}\n\n  essay: SHORT by {shortfall}\n")
+    }
+  })
+}
+
 test "a log that contradicts itself gets a caution" with scenarios {
   with_tool(() => {
     write_file("log", log_csv.replace(",,resume,", "essay,laptop,answer,q1"))
