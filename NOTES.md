@@ -40,6 +40,7 @@
   it opens is short by its whole allowance.
 - An answer or an extension in the same second as a lock or a reopening counts as arriving while the
   section was locked.
+- A reopening that comes with no extension is taken to offer all the time that was owed.
 - A cutoff is listed even if the time was made up later. Its answers from after the late window are
   only counted.
 - An answer during a pause or a lockout, or an `open` for a closed section, doesn't end that state.

@@ -100,13 +100,18 @@ spec fn Finding.has_exact_extensions(self, events: [Event]) -> Bool {
 }
 
 // Returns how much of the allowance a student who submitted could have had. The log doesn't show
-// the timer, so that's taken to be all of it, unless the section was last cut off and then reopened
-// on extensions that were shorter than the time owed.
+// the timer, so that's taken to be all of it, unless each reopening since the last cutoff came with
+// an extension, and together those were shorter than the time owed.
 fn offered_time(allowed: Int, history: History, last_cutoff: Cutoff?, granted: [Extension]) -> Int {
   cutoff = last_cutoff else return allowed
-  if history.closures.get(history.closures.size - 2) != cutoff.lock { return allowed }
+  first = history.closures.find(cutoff.lock) else panic("a cutoff is one of the closures")
+  usable = history.closures[first..].map(closure => extensions.usable_since(closure.at, granted))
+  for index in 1..usable.size {
+    // No extension came between these two closures, so nothing limited that reopening.
+    if usable[index - 1] == usable[index] { return allowed }
+  }
 
-  extended = extensions.usable_since(cutoff.lock.at, granted)
+  extended = usable[0]
   if 0 < extended < cutoff.owed { allowed - cutoff.owed + Int(extended) } else { allowed }
 }
 

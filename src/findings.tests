@@ -131,6 +131,22 @@ test "submitting doesn't waive the time that a brief reopening never offered" {
   expect essay([(60, :lock), (70, :reopen), (78, :submit)]).verdict == :submitted(22)
 }
 
+test "a second brief reopening doesn't waive it either, unless one of them had no limit" {
+  brief: List<(Second, SectionAction)> = [
+    (60, :lock),
+    (70, :reopen),
+    (70, :extension(10)),
+    (78, :submit),
+  ]
+  unlimited: List<(Second, SectionAction)> = [(60, :lock), (70, :reopen), (78, :submit)]
+  again: List<(Second, SectionAction)> = [(80, :extension(5)), (80, :reopen), (83, :submit)]
+  expect essay(brief + again).verdict == :reopened_briefly(15, 4)
+  expect essay(brief + [(80, :extension(20)), (80, :reopen), (83, :submit)]).verdict
+    == :submitted(19)
+  expect essay(brief + [(80, :reopen), (83, :submit)]).verdict == :submitted(19)
+  expect essay(unlimited + again).verdict == :submitted(19)
+}
+
 test "shortfalls and cutoffs match the model's seconds" (
   steps: List<Step>,
   extra: Short,
@@ -210,6 +226,20 @@ test "every four events around a lock, with and without ties, match the model" {
       }
     }
   }
+}
+
+type Reopening { wait: Short, is_extended: Bool, is_cut_off: Bool }
+type Reopenings = List<Reopening> where it.size <= 4
+
+test "a cutoff and any few reopenings match the model" (reopenings: Reopenings, extra: Short) {
+  var steps: List<Step> = [essay_step(0, :page), essay_step(1, :lock)]
+  for reopening in reopenings {
+    if reopening.is_extended { steps.push(essay_step(1, :extension)) }
+    steps.push(essay_step(1, :reopen))
+    steps.push(essay_step(reopening.wait, if reopening.is_cut_off { :lock } else { :submit }))
+  }
+
+  expect_findings_of_model(steps, extra, rest: 0, window: 2)
 }
 
 fn essay_step(wait: Short, kind: Kind) -> Step {

@@ -233,18 +233,23 @@ pub fn Sitting.verdict(self) -> Verdict {
   }
 
   if closures[0].ending == :locked { return :short(missing) }
-  if closures.get(1) is some(lock) and lock.ending == :locked {
-    var extended = 0
-    for entry in @log {
-      if entry.action is :extension(length) and lock.at <= entry.at < closures[0].at {
-        extended += length
-      }
-    }
 
-    never_offered = min(@owed_at(lock.at) - extended, missing)
-    if extended > 0 and never_offered > 0 {
-      return :reopened_briefly(never_offered, missing - never_offered)
-    }
+  // Go back to the last lock, for as long as each reopening had an extension.
+  var extended = 0
+  for index in 1..closures.size {
+    closure = closures[index]
+    granted = @log.sum(entry => {
+      is_between = closure.at <= entry.at < closures[index - 1].at
+      if is_between and entry.action is :extension(length) { Int(length) } else { 0 }
+    })
+
+    if granted == 0 { break }
+    extended += granted
+    if closure.ending == :submitted { continue }
+
+    never_offered = min(@owed_at(closure.at) - extended, missing)
+    if never_offered <= 0 { break }
+    return :reopened_briefly(never_offered, missing - never_offered)
   }
 
   :submitted(missing)
