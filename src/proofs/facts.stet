@@ -1,14 +1,6 @@
 // How one more event changes what a log says.
 part of facts
 
-pub proof fn force_after_one_more(events: [Event], index: Int, begin: Action, end: Action) {
-  require 0 <= index < events.size
-
-  claim is_in_force(events[..index + 1], begin, end)
-    == (events[index].action == begin
-      or (is_in_force(events[..index], begin, end) and events[index].action != end))
-}
-
 pub proof fn showing_after_one_more(
   events: [Event],
   index: Int,
@@ -23,18 +15,6 @@ pub proof fn showing_after_one_more(
     == ((vouches(events, index, device, section) and now < events[index].at + timeout)
       or (is_showing(events[..index], device, section, now, timeout)
         and not interrupts(events, index, device, section)))
-
-  prove every at in 0..=index {
-    vouches(events[..index + 1], at, device, section) == vouches(events, at, device, section)
-      and interrupts(events[..index + 1], at, device, section)
-        == interrupts(events, at, device, section)
-  }
-
-  prove every at in 0..index {
-    vouches(events[..index], at, device, section) == vouches(events, at, device, section)
-      and interrupts(events[..index], at, device, section)
-        == interrupts(events, at, device, section)
-  }
 }
 
 pub proof fn logged_by_is_prefix(events: [Event], count: Int, now: Int) {

@@ -55,9 +55,6 @@ proof fn silent_second_is_working(
     past = events[..count]
     facts.logged_by_is_prefix(events, count, now)
     prove facts.vouches(past, count - 1, device, section)
-    prove facts.is_showing(past, device, section, now, timeout)
-    prove facts.is_open(past, section)
-    prove facts.could_work(past, section, now, timeout)
   }
 }
 

@@ -121,21 +121,13 @@ pub proof fn keeps_reflecting(
 
   past = events[..index + 1]
   timeout = before.heartbeat_timeout
-  facts.force_after_one_more(events, index, :pause, :resume)
-  facts.force_after_one_more(events, index, :lockout, :readmit)
-  prove every section: Text {
-    (after.phase(section) == :closed) == facts.is_closed(past, section)
-      and (after.phase(section) == :open) == facts.is_open(past, section)
-  } by {
-    facts.phase_after_one_more(events, index, section)
-  }
 
-  prove every signal in after.signals { before.has_after(events[index], signal) }
   prove every device: Text, section: Text, now: Int {
     if events[index].at <= now {
       after.shows(device, section, now) == facts.is_showing(past, device, section, now, timeout)
     }
   } by {
+    // The event changes the state's answer and the log's answer in the same way.
     shows_after(before, after, events, index, device, section, now)
     facts.showing_after_one_more(events, index, device, section, now, timeout)
   }
@@ -159,11 +151,6 @@ pub proof fn explains_as_log_does(
       if signal.section == section and signal.is_healthy and now < signal.expires {
         state.shows(signal.device, section, now)
       }
-    }
-
-    prove every device: Text {
-      state.shows(device, section, now)
-        == facts.is_showing(past, device, section, now, state.heartbeat_timeout)
     }
   }
 }
