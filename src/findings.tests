@@ -16,6 +16,8 @@ fn essay(log: [(Second, SectionAction)]) -> Finding {
 }
 
 fn audit_essay(events: [Event]) -> Audit {
+  require events.map(event => event.at).is_sorted()
+
   allowances =
     Map<Text, Allowance>.of_pairs([("essay", Allowance { standard: 60, extra: 30, rest: 0 })])
   audit(allowances, events, Policy { heartbeat_timeout: 1000, late_window: 40 })
