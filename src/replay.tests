@@ -1,4 +1,4 @@
-import ./events { Action }
+import ./events { Action, SectionAction }
 import ./model { Short, Step }
 import ./timeline { Span }
 
@@ -22,6 +22,30 @@ test "silence with healthy heartbeats is working time, and two devices don't dou
 
   expect timeline.spans
     == [Span { start: 0, end: 150, activity: Activity { section: "essay", label: :working } }]
+}
+
+test "a tab that's left on another section takes no time from the one being worked on" {
+  quiz = each(SectionAction.lock, :open, :extension(60))  // It's closed, open or yet to open.
+  old_tab = Action.in_section("quiz", :heartbeat("laptop", each(true, false)))
+  timeline = essay_timeline([
+    (0, :in_section("quiz", quiz)),
+    (0, page),
+    (1, old_tab),
+    (30, heartbeat("laptop")),
+    (31, old_tab),
+    (60, lock),
+  ])
+
+  expect timeline.total("essay", :working) == 60
+}
+
+test "the last section's final answer or page takes no time from the next" {
+  answer = Action.in_section("quiz", :answer("laptop", "q9"))
+  reload = Action.in_section("quiz", :page("laptop", true))
+  submit = Action.in_section("quiz", :submit)
+  (first, second) = each((answer, submit), (submit, reload))
+  timeline = essay_timeline([(0, page), (1, first), (1, second), (30, lock)])
+  expect timeline.total("essay", :working) == 30
 }
 
 test "a gap before a reconnection is unavailable from the timeout on" {
