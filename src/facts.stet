@@ -144,15 +144,16 @@ pub spec fn vouches(past: [Event], index: Int, device: Str, section: Str) -> Boo
   }
 }
 
-// The event at this index shows that the device disconnected, failed or left the section.
+// The event at this index shows that the device disconnected, failed in the section, or left it for
+// a page of one that isn't closed. Nothing else that it says of other sections bears on this one.
 pub spec fn interrupts(past: [Event], index: Int, device: Str, section: Str) -> Bool {
   match past.get(index)?.action {
     some(:disconnect(from)) => from == device
-    some(:in_section(name, :page(from, is_healthy) | :heartbeat(from, is_healthy))) => {
-      from == device and (name != section or not is_healthy)
+    some(:in_section(name, :page(from, _))) if name != section => {
+      from == device and not is_closed(past[..index], name)
     }
-    some(:in_section(name, :answer(from, _))) => {
-      from == device and name != section and not is_closed(past[..index], name)
+    some(:in_section(name, :page(from, is_healthy) | :heartbeat(from, is_healthy))) => {
+      from == device and name == section and not is_healthy
     }
     else => false
   }

@@ -11,7 +11,14 @@ type Link = healthy | failing | disconnected
 type Length = Int where 1 <= it <= 150
 type Interval = Int where 1 <= it <= 60
 
-data Scene { length: Length, doing: Doing, laptop: Link, phone: Link }
+// `old_tab` is a tab on the laptop that was left on an earlier section.
+data Scene {
+  length: Length,
+  doing: Doing,
+  laptop: Link,
+  phone: Link,
+  old_tab: Link = :disconnected,
+}
 
 fn Scene.is_paused(self) -> Bool { @doing is :paused | :paused_and_locked_out }
 fn Scene.is_locked_out(self) -> Bool { @doing is :locked_out | :paused_and_locked_out }
@@ -37,19 +44,28 @@ fn device_rows(device: Str, was: Link, link: Link, is_beat_due: Bool) -> List<Ro
   }
 
   if was == link and not is_beat_due { return [] }
-  ["essay,{device},heartbeat,{if link == :healthy { "ok" } else { "error" }}"]
+  [heartbeat_row("essay", device, link)]
+}
+
+fn old_tab_rows(link: Link, is_beat_due: Bool) -> List<Row> {
+  if link != :disconnected and is_beat_due { [heartbeat_row("quiz", "laptop", link)] } else { [] }
+}
+
+fn heartbeat_row(section: Str, device: Str, link: Link) -> Row {
+  "{section},{device},heartbeat,{if link == :healthy { "ok" } else { "error" }}"
 }
 
 // The student never loads a page or answers. The log ends with a lock, and an extension that comes
 // too late.
 fn log_of(seconds: [Scene], interval: Interval) -> Text {
-  var rows: List<(Int, Row)> = [(0, "essay,,open,")], was = before_exam
+  var rows: List<(Int, Row)> = [(0, "quiz,,submit,"), (0, "essay,,open,")], was = before_exam
   for at, now in seconds {
     changes = switch_rows(was.is_paused(), now.is_paused(), ",,pause,", ",,resume,")
       + switch_rows(was.is_locked_out(), now.is_locked_out(), ",,lockout,", ",,readmit,")
       + switch_rows(was.doing == :cut_off, now.doing == :cut_off, "essay,,lock,", "essay,,reopen,")
       + device_rows("laptop", was.laptop, now.laptop, at % interval == 0)
       + device_rows("phone", was.phone, now.phone, (at + 7) % interval == 0)
+      + old_tab_rows(now.old_tab, (at + 3) % interval == 0)
     for row in changes { rows.push((at, row)) }
     was = now
   }
