@@ -75,19 +75,18 @@ fn is_open(past: [Event], section: Str) -> Bool {
   actions.any(action => action is :open | :page(_, _) | :answer(_, _))
 }
 
-// Returns the section that a device is showing and whether it's healthy, or none if it's offline.
-fn showing(past: [Event], device: Str, now: Int, timeout: Int) -> (Text, Bool)? {
+// Says whether the device is healthy in the section, or returns none if it isn't showing it.
+fn health(past: [Event], device: Str, section: Str, now: Int, timeout: Int) -> Bool? {
   for index, event in reverse past {
     if now - event.at >= timeout { break }
     match event.action {
       :disconnect(from) if from == device => break
-      :in_section(name, :page(from, healthy) | :heartbeat(from, healthy)) if from == device => {
-        return (name, healthy)
-      }
+      :in_section(name, :page(from, healthy) | :heartbeat(from, healthy))
+        if from == device and name == section => return healthy
+      :in_section(name, :page(from, _)) if from == device and is_open(past[..index + 1], name) =>
+        break
       :in_section(name, :answer(from, _))
-          if from == device and is_open(past[..index + 1], name) => {
-        return (name, true)
-      }
+        if from == device and name == section and is_open(past[..index + 1], name) => return true
       else => {}
     }
   }
@@ -96,7 +95,15 @@ fn showing(past: [Event], device: Str, now: Int, timeout: Int) -> (Text, Bool)? 
 }
 
 fn activity(past: [Event], earlier: [Activity], now: Int, rest: Int, timeout: Int) -> Activity {
-  shown = Device.all.filter_map(device => showing(past, device.name, now, timeout))
+  var shown = List<(Text, Bool)>()
+  for device in Device.all {
+    for tab in Section.all {
+      if health(past, device.name, tab.name, now, timeout) is some(is_healthy) {
+        shown.push((tab.name, is_healthy))
+      }
+    }
+  }
+
   var visited = List<Text>()
   for event in past {
     :in_section(name, action) = event.action else continue

@@ -5,7 +5,7 @@ import ./events { Event, Phase, Seconds, SectionAction }
 import ./facts
 import ./timeline { Activity, Label, Second }
 
-// A device's latest signal, which is trusted up to, but not including, `expires`.
+// A device's latest signal for a section, which is trusted up to, but not including, `expires`.
 pub data Signal { device: Text, section: Text, is_healthy: Bool, expires: Int }
 
 pub type State {
@@ -69,12 +69,17 @@ fn State.update_section(edit self, section: Str, action: SectionAction) {
 fn State.update_signal(edit self, at: Second, section: Str, action: SectionAction) {
   (device, is_healthy) = match action {
     :page(from, healthy) | :heartbeat(from, healthy) => (from, healthy)
-    // A late answer may come from a device that has already moved on to the next section.
     :answer(from, _) if @open_sections.has(section) => (from, true)
     else => return
   }
 
-  @signals.retain(signal => signal.device != device)
+  // Only loading a section that's open shows that the device has left the others. Any other signal
+  // may come from a second tab, or may have been on its way when the student moved on.
+  has_moved = action is :page(_, _) and @open_sections.has(section)
+  @signals.retain(signal => {
+    signal.device != device or (signal.section != section and not has_moved)
+  })
+
   @signals.push(Signal { device, section, is_healthy, expires: at + @heartbeat_timeout })
 }
 

@@ -39,9 +39,12 @@ spec fn State.has_after(self, event: Event, signal: Signal) -> Bool {
   }
 
   if signal.device != device { return was_kept }
-  signal.section == section
-    and signal.is_healthy == is_healthy
-    and signal.expires == event.at + @heartbeat_timeout
+  if signal.section != section {
+    return was_kept
+      and (event.action is not :in_section(_, :page(_, _)) or @phase(section) == :closed)
+  }
+
+  signal.is_healthy == is_healthy and signal.expires == event.at + @heartbeat_timeout
 }
 
 pub spec fn State.follows(self, before: State, event: Event) -> Bool {
