@@ -149,6 +149,24 @@ test "a second brief reopening doesn't waive it either, unless one of them had n
   expect essay(unlimited + again).verdict == :submitted(19)
 }
 
+test "a submission in the second of the reopening doesn't waive it" {
+  instant: List<(Second, SectionAction)> = [
+    (60, :lock),
+    (70, :extension(10)),
+    (70, :reopen),
+    (70, :submit),
+  ]
+  expect essay(instant).verdict == :reopened_briefly(20, 10)
+  expect essay(instant).extensions[0].outcome == :reopened
+  expect essay(instant + [(80, :extension(5)), (80, :reopen), (83, :submit)]).verdict
+    == :reopened_briefly(15, 12)
+}
+
+test "a reopening on an extension of nothing offers nothing" {
+  expect essay([(60, :lock), (70, :extension(0)), (70, :reopen), (71, :submit)]).verdict
+    == :reopened_briefly(29, 0)
+}
+
 test "shortfalls and cutoffs match the model's seconds" (
   steps: List<Step>,
   extra: Short,
