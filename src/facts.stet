@@ -70,12 +70,16 @@ pub spec fn closure_at(events: [Event], index: Int, section: Str) -> Closure? {
   }
 }
 
-// The section closed in or before this second, and never reopened.
+// The section closed in or before this second, and no closure ended in this second or later.
 pub spec fn is_closed_for_good_by(events: [Event], section: Str, second: Int) -> Bool {
-  any index in 0..events.size {
+  has_closed = any index in 0..events.size {
     closure_at(events, index, section) is some(closure)
       and closure.at <= second
       and closure.reopened_at is none
+  }
+
+  has_closed and every index in 0..events.size {
+    if closure_at(events, index, section)?.reopened_at is some(at) { at < second }
   }
 }
 

@@ -84,7 +84,7 @@ spec fn Finding.has_exact_late_answers(self, events: [Event], window: Int) -> Bo
 }
 
 // It lists just the section's own extensions. One is said to make up for nothing just when the
-// section had closed for good.
+// section had closed for good, and so never if it reopened in that second or later.
 spec fn Finding.has_exact_extensions(self, events: [Event]) -> Bool {
   none_is_lost = every event in events {
     if event.action is :in_section(name, :extension(_)) and name == @section {

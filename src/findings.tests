@@ -262,6 +262,29 @@ test "a cutoff and any few reopenings match the model" (reopenings: Reopenings, 
   expect_findings_of_model(steps, extra, rest: 0, window: 2)
 }
 
+// What a proctor really offered: the student waits, is let back in for `length`, and submits.
+type Offer { wait: Short, length: Short, uses: Short, is_reopened_first: Bool }
+type Offers = List<Offer> where 1 <= it.size <= 3
+
+test "the time that no proctor offered stays short, however soon the student submits" (
+  offers: Offers,
+) {
+  var log: List<(Second, SectionAction)> = [(60, :lock)], now = 60
+  for offer in offers {
+    now += offer.wait
+    grant: List<(Second, SectionAction)> = [(now, :extension(offer.length)), (now, :reopen)]
+    log += if offer.is_reopened_first { grant.reversed() } else { grant }
+    now += min(offer.uses, offer.length)
+    log.push((now, :submit))
+  }
+
+  offered = offers.sum(offer => Int(offer.length))
+  used = offers.sum(offer => Int(min(offer.uses, offer.length)))
+  finding = essay(log)
+  expect finding.verdict == :reopened_briefly(30 - offered, offered - used)
+  expect finding.extensions.all(extension => extension.outcome == :reopened)
+}
+
 fn essay_step(wait: Short, kind: Kind) -> Step {
   Step { wait, kind, section: :essay, device: :laptop }
 }
