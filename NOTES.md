@@ -39,8 +39,10 @@
 - Of a lock and a submission, the first says how the section ended. A section that's locked before
   it opens is short by its whole allowance.
 - An answer or an extension in the same second as a lock or a reopening counts as arriving while the
-  section was locked.
-- A reopening that comes with no extension is taken to offer all the time that was owed.
+  section was locked. An extension in the second of a reopening belongs to that reopening, even if
+  the section closed again at once.
+- A reopening that comes with no extension is taken to offer all the time that was owed. One with an
+  extension of 0 offers none.
 - A cutoff is listed even if the time was made up later. Its answers from after the late window are
   only counted.
 - An answer during a pause or a lockout, or an `open` for a closed section, doesn't end that state.

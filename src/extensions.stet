@@ -14,7 +14,13 @@ pub spec fn Extension.is_granted_by(self, event: Event, section: Str) -> Bool {
 }
 
 fn outcome(at: Second, history: History) -> Outcome {
-  if history.final_closure() is some(closure) and closure.at <= at { return :never_reopened }
+  // A section that reopens and closes again in the extension's own second has still reopened.
+  if history.final_closure() is some(closure)
+      and closure.at <= at
+      and not history.reopens_from(at) {
+    return :never_reopened
+  }
+
   if history.closures.any(closure => closure.includes(at)) { :reopened } else { :in_time }
 }
 
@@ -26,7 +32,9 @@ pub fn find(section: Str, events: [Event], history: History) -> List<Extension> 
   }
 
   claim every extension in result {
-    is_too_late = history.final_closure() is some(closure) and closure.at <= extension.at
+    is_too_late = history.final_closure() is some(closure)
+      and closure.at <= extension.at
+      and not history.reopens_from(extension.at)
     (extension.outcome == :never_reopened) == is_too_late
       and any event in events { extension.is_granted_by(event, section) }
   }

@@ -105,14 +105,17 @@ spec fn Finding.has_exact_extensions(self, events: [Event]) -> Bool {
 fn offered_time(allowed: Int, history: History, last_cutoff: Cutoff?, granted: [Extension]) -> Int {
   cutoff = last_cutoff else return allowed
   first = history.closures.find(cutoff.lock) else panic("a cutoff is one of the closures")
-  usable = history.closures[first..].map(closure => extensions.usable_since(closure.at, granted))
-  for index in 1..usable.size {
-    // No extension came between these two closures, so nothing limited that reopening.
-    if usable[index - 1] == usable[index] { return allowed }
+  for index in first + 1..history.closures.size {
+    (closure, next) = (history.closures[index - 1], history.closures[index])
+    is_limited = granted.any(extension => {
+      closure.includes(extension.at) or closure.at <= extension.at < next.at
+    })
+
+    if not is_limited { return allowed }
   }
 
-  extended = usable[0]
-  if 0 < extended < cutoff.owed { allowed - cutoff.owed + Int(extended) } else { allowed }
+  extended = extensions.usable_since(cutoff.lock.at, granted)
+  if extended < cutoff.owed { allowed - cutoff.owed + Int(extended) } else { allowed }
 }
 
 fn judge(allowed: Int, working: Int, history: History, offered: Int) -> Verdict {

@@ -78,3 +78,8 @@ fn History.record(edit self, at: Second, line: Int, action: SectionAction) {
 pub fn History.final_closure(self) -> Closure? {
   if @phase == :closed { @closures.last() } else { none }
 }
+
+// Says whether the section reopened in this second or later.
+pub fn History.reopens_from(self, second: Second) -> Bool {
+  @closures.any(closure => closure.reopened_at is some(at) and second <= at)
+}

@@ -217,7 +217,7 @@ pub fn Sitting.extensions(self) -> List<Extension> {
   for entry in @log {
     :extension(length) = entry.action else continue
     during = @closures()
-      .last_where(closure => closed_seconds(closure, @start + @seconds.size).has(entry.at))
+      .first_where(closure => closed_seconds(closure, @start + @seconds.size).has(entry.at))
     outcome: Outcome = match during {
       none => :in_time
       some(closure) => if closure.reopened_at is none { :never_reopened } else { :reopened }
@@ -242,18 +242,16 @@ pub fn Sitting.verdict(self) -> Verdict {
   if closures[0].ending == :locked { return :short(missing) }
 
   // Go back to the last lock, for as long as each reopening had an extension.
-  var extended = 0
+  var counted = List<Extension>()
   for index in 1..closures.size {
     closure = closures[index]
-    granted = @log.sum(entry => {
-      is_between = closure.at <= entry.at < closures[index - 1].at
-      if is_between and entry.action is :extension(length) { Int(length) } else { 0 }
-    })
-
-    if granted == 0 { break }
-    extended += granted
+    last_second = max(closure.reopened_at else panic("it closed again"), closures[index - 1].at - 1)
+    granted = @extensions().filter(extension => closure.at <= extension.at <= last_second)
+    if granted.is_empty() { break }
+    for extension in granted { counted.push_unique(extension) }
     if closure.ending == :submitted { continue }
 
+    extended = counted.sum(extension => Int(extension.length))
     never_offered = min(@owed_at(closure.at) - extended, missing)
     if never_offered <= 0 { break }
     return :reopened_briefly(never_offered, missing - never_offered)
