@@ -192,3 +192,12 @@ test "each caution names its line and the event that may be missing" {
     """
   expect report.starts_with(expected)
 }
+
+test "a verdict that hangs on the order of one second's rows gets a caution" {
+  expected = """
+      Caution: lines 3 and 4 are in the same second, and their order may decide the verdict.
+
+      essay: submitted with 2m 00s unused
+    """
+  expect report_on([start, "04:00 essay,,submit,", "04:00 essay,,lock,"]).contains(expected)
+}
