@@ -285,6 +285,32 @@ test "the time that no proctor offered stays short, however soon the student sub
   expect finding.extensions.all(extension => extension.outcome == :reopened)
 }
 
+// The events that change a sitting until another one changes it back.
+type Change = pause | resume | lockout | readmit | lock | submit | reopen | extension
+type Changes = List<(Change, Bool)> where it.size <= 20
+
+// The essay's page, and then each change, a second later if its Bool is true. Then comes a lock.
+fn events_of_changes(changes: Changes) -> List<Event> {
+  steps = changes.map(((change, is_later)) => {
+    kind = Kind.from_name(change.name) else panic("every change is a kind")
+    essay_step(if is_later { 1 } else { 0 }, kind)
+  })
+
+  model.events_of([essay_step(0, :page)] + steps + [essay_step(5, :lock)])
+}
+
+test "reversing the rows of each second changes no verdict without a caution" (changes: Changes) {
+  events = events_of_changes(changes)
+  audit = audit_essay(events.reversed().sorted_by(event => event.at))
+  expect audit.findings[0].verdict == audit_essay(events).findings[0].verdict
+    or not audit.conflicts.is_empty()
+}
+
+test "changes that each have their own second get no caution" (changes: Changes) {
+  expect audit_essay(events_of_changes(changes.map(change => (change.0, true)))).conflicts
+    .is_empty()
+}
+
 fn essay_step(wait: Short, kind: Kind) -> Step {
   Step { wait, kind, section: :essay, device: :laptop }
 }
