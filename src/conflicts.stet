@@ -1,11 +1,14 @@
-// Events that contradict the rest of the log. Each suggests that a line is missing, and so that a
-// shortfall may be overstated.
-import ./events { Event }
+// Events that contradict the rest of the log, or that could be read two ways. Each puts a verdict
+// in doubt.
+import ./events { Action, Event }
 import ./state { State }
 
 pub type MissingEvent = resume | readmit | reopen
 
-pub data Conflict { missing: MissingEvent, first_line: Int }
+pub type Conflict = missing(event: MissingEvent, first_line: Int) | tie(line: Int, next_line: Int)
+
+// The events are in time order.
+pub fn find(events: [Event]) -> List<Conflict> { missing_events(events) + ties(events) }
 
 fn missing_before(event: Event, state: State) -> MissingEvent? {
   :in_section(section, action) = event.action else return none
@@ -17,17 +20,44 @@ fn missing_before(event: Event, state: State) -> MissingEvent? {
   if state.is_locked_out { :readmit } else if state.is_paused { :resume } else { none }
 }
 
-// Returns the first conflict of each kind. The events are in time order.
-pub fn find(events: [Event]) -> List<Conflict> {
+// Returns the first sign of each kind of missing event.
+fn missing_events(events: [Event]) -> List<Conflict> {
   // Devices don't matter here.
-  var state = State.new(heartbeat_timeout: 0), found = List<Conflict>()
+  var state = State.new(heartbeat_timeout: 0), first_lines = Map<MissingEvent, Int>()
   for event in events {
-    if missing_before(event, state) is some(missing)
-        and found.all(seen => seen.missing != missing) {
-      found.push(Conflict { missing, first_line: event.line })
+    if missing_before(event, state) is some(missing) and not first_lines.has(missing) {
+      first_lines[missing] = event.line
     }
 
     state.apply(event)
+  }
+
+  first_lines.map((missing, line) => Conflict.missing(missing, line))
+}
+
+// Something that stays as an event leaves it, until another event changes it.
+type Switch = pause | lockout | section(Text)
+
+fn switch_of(action: Action) -> Switch? {
+  match action {
+    :pause | :resume => :pause
+    :lockout | :readmit => :lockout
+    :in_section(name, :lock | :submit | :reopen) => :section(name)
+    else => none
+  }
+}
+
+// Finds different events that work one switch in the same second. The log may not have those in
+// their true order, and the effect of a wrong order can last for the rest of the sitting.
+fn ties(events: [Event]) -> List<Conflict> {
+  var latest = Map<Switch, Event>(), found = List<Conflict>()
+  for event in events {
+    switch = switch_of(event.action) else continue
+    if latest.get(switch) is some(last) and last.at == event.at and last.action != event.action {
+      found.push(:tie(last.line, event.line))
+    }
+
+    latest[switch] = event
   }
 
   found

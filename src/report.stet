@@ -3,7 +3,7 @@ import printf
 import time
 import unicode
 import ./allowances { Allowances, SittingId }
-import ./conflicts { MissingEvent }
+import ./conflicts { Conflict, MissingEvent }
 import ./cutoffs { Cutoff }
 import ./extensions { Extension, Outcome }
 import ./facts
@@ -122,18 +122,25 @@ fn add_finding(edit out: Text, finding: Finding, timeline: Timeline) {
   for extension in finding.extensions { add_extension(edit out, extension) }
 }
 
-table conflict_text(missing: MissingEvent) -> Str {
+table missing_text(missing: MissingEvent) -> Str {
   :resume  => "is an answer during a pause, so the log may lack a resume"
   :readmit => "is an answer during a lockout, so the log may lack a readmit"
   :reopen  => "opens a section that had closed, so the log may lack a reopen"
 }
 
+fn conflict_text(conflict: Conflict) -> Text {
+  match conflict {
+    :missing(event, line) => "line {line} {missing_text(event)}"
+    :tie(line, next) => {
+      "lines {line} and {next} are in the same second, and their order may decide the verdict"
+    }
+  }
+}
+
 fn add_sitting(edit out: Text, id: SittingId, audit: Audit, is_logged: Bool) {
   period = "{clock(audit.timeline.start)} to {clock(audit.timeline.end)}"
   add_line(edit out, "{id.student}, {id.exam}: {if is_logged { period } else { "not in the log" }}")
-  for conflict in audit.conflicts {
-    add_line(edit out, "  Caution: line {conflict.first_line} {conflict_text(conflict.missing)}.")
-  }
+  for conflict in audit.conflicts { add_line(edit out, "  Caution: {conflict_text(conflict)}.") }
 
   for finding in audit.findings {
     out.add("\n")
