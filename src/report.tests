@@ -201,3 +201,21 @@ test "a verdict that hangs on the order of one second's rows gets a caution" {
     """
   expect report_on([start, "04:00 essay,,submit,", "04:00 essay,,lock,"]).contains(expected)
 }
+
+test "an extension that's logged twice gets a caution" {
+  report = report_on([
+    start,
+    "04:00 essay,,lock,",
+    "05:00 essay,,extension,1",
+    "05:00 essay,,reopen,",
+    "05:00 essay,,extension,1",
+    "05:50 essay,,submit,",
+  ])
+
+  expected = """
+      Caution: line 6 repeats the extension on line 4, and may be only a copy.
+
+      essay: submitted with 1m 10s unused
+    """
+  expect report.contains(expected)
+}
