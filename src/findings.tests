@@ -311,6 +311,30 @@ test "changes that each have their own second get no caution" (changes: Changes)
     .is_empty()
 }
 
+// `copied` says which rows a second export also has. Its copies come after the first's.
+fn expect_copies_are_harmless_or_flagged(events: [Event], copied: [Bool]) {
+  var both = copy events
+  for index, event in events {
+    if copied.get(index) != false { both.push(Event { ..event, line: both.size }) }
+  }
+
+  audit = audit_essay(both.sorted_by(event => event.at))
+  expect audit.findings[0].verdict == audit_essay(events).findings[0].verdict
+    or not audit.conflicts.is_empty()
+}
+
+test "joining overlapping exports changes no verdict without a caution" (
+  changes: Changes,
+  copied: List<Bool>,
+) {
+  expect_copies_are_harmless_or_flagged(events_of_changes(changes), copied)
+
+  // Drawn changes seldom make a brief reopening, so they're also tried inside one.
+  before: Changes = [(:lock, true), (:extension, true), (:reopen, true)]
+  brief = before + changes.first_items(4) + [(:submit, true)]
+  expect_copies_are_harmless_or_flagged(events_of_changes(brief), copied)
+}
+
 fn essay_step(wait: Short, kind: Kind) -> Step {
   Step { wait, kind, section: :essay, device: :laptop }
 }
