@@ -49,6 +49,7 @@
   The report gives a caution at the first of each kind.
 - A pause and a resume, a lockout and a readmit, or any two of a section's lock, submission and
   reopening get a caution whenever they share a second. The verdict still follows the log's order.
+- An extension that's logged again in the same second is taken as a second grant, with a caution.
 - A sitting with no allowances is left out and counted. A section with none is shown as
   undetermined, with no permitted rest.
 - One row that can't be understood stops the whole report, even if it's another student's.

@@ -1,14 +1,20 @@
 // Events that contradict the rest of the log, or that could be read two ways. Each puts a verdict
 // in doubt.
-import ./events { Action, Event }
+import ./events { Action, Event, Seconds }
 import ./state { State }
+import ./timeline { Second }
 
 pub type MissingEvent = resume | readmit | reopen
 
-pub type Conflict = missing(event: MissingEvent, first_line: Int) | tie(line: Int, next_line: Int)
+pub type Conflict =
+  | missing(event: MissingEvent, first_line: Int)
+  | tie(line: Int, next_line: Int)
+  | repeat(line: Int, first_line: Int)
 
 // The events are in time order.
-pub fn find(events: [Event]) -> List<Conflict> { missing_events(events) + ties(events) }
+pub fn find(events: [Event]) -> List<Conflict> {
+  missing_events(events) + ties(events) + repeats(events)
+}
 
 fn missing_before(event: Event, state: State) -> MissingEvent? {
   :in_section(section, action) = event.action else return none
@@ -58,6 +64,19 @@ fn ties(events: [Event]) -> List<Conflict> {
     }
 
     latest[switch] = event
+  }
+
+  found
+}
+
+// Finds extensions that are logged again in the same second, as when exports overlap. Unlike other
+// events, extensions add up.
+fn repeats(events: [Event]) -> List<Conflict> {
+  var first_lines = Map<(Second, Text, Seconds), Int>(), found = List<Conflict>()
+  for event in events {
+    :in_section(section, :extension(length)) = event.action else continue
+    first_line = first_lines.get_or_insert((event.at, section, length), event.line)
+    if first_line != event.line { found.push(:repeat(event.line, first_line)) }
   }
 
   found

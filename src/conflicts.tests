@@ -33,3 +33,13 @@ test "each tie is flagged, but only between events that undo or compete with eac
   expect conflicts_at_once([:pause, lock, :resume, submit]) == [:tie(1, 3), :tie(2, 4)]
   expect conflicts_at_once([:pause, :readmit, lock, lock, :in_section("quiz", :submit)]).is_empty()
 }
+
+test "an extension is a repeat only for the same section, length and second" {
+  extension = Action.in_section("essay", :extension(60))
+  others: List<Action> = [
+    :in_section("quiz", :extension(60)),
+    :in_section("essay", :extension(120)),
+  ]
+  expect conflicts_at_once([extension] + others + [extension]) == [:repeat(4, 1)]
+  expect conflicts_in([extension, extension]).is_empty()
+}

@@ -134,6 +134,9 @@ fn conflict_text(conflict: Conflict) -> Text {
     :tie(line, next) => {
       "lines {line} and {next} are in the same second, and their order may decide the verdict"
     }
+    :repeat(line, first) => {
+      "line {line} repeats the extension on line {first}, and may be only a copy"
+    }
   }
 }
 
