@@ -4,7 +4,22 @@
 - **What do the real files look like?** The spec gives no format, so both inputs are CSV files of
   our own design. A platform's export has to be converted.
 - **Is time that a student leaves unused by submitting a shortfall?** We report it apart, as unused.
-  A student may have submitted only because a wrong timer was running out, which the log can't show.
+  So a student who's owed 90 minutes, and submits at 59m 55s because the timer wrongly ends at 60,
+  has no shortfall, even if the lock follows 5 seconds later. Nor has one who lost 30 minutes to a
+  lockout and submits just before the end. We could call these undetermined, or short.
+- **How much does a reopening offer?** With no extension since the lock, we take it to offer all
+  that was owed, even if a short extension came just before the lock. With one, we take it to offer
+  only that, even if it came well into the reopening. Either can be wrong, and the log has no timer.
+- **Do heartbeats show that a section is open?** We say no, since they may come from a waiting
+  room. So if the log lacks its opening and first page, the time before the first answer is reported
+  as missing, with no caution.
+- **Should more signs of a faulty log get a caution, or stop the report?** These get none. A resume
+  or a readmit whose pause or lockout is missing leaves that time as working. So does a lockout
+  logged under "Ann" for "ann", which is only counted as a sitting left out, and not even that with
+  `--student`. A retake under the same exam name adds to an unfinished first try. A device's rows in
+  the wrong order within one second can gain or lose up to a heartbeat timeout.
+- **Is one missing second a shortfall?** We say yes. So 66.67% on top of 60 minutes is a second more
+  than the 100 minutes that a platform would give, and is reported as short.
 - **Who bears a pause that outlasts the permitted rest?** We call the excess unavailable, under its
   own cause, so it can add to a shortfall. The office may prefer to deduct it.
 - **When does an outage begin?** We trust a device for 60 seconds after its last healthy signal, so
