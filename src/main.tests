@@ -200,3 +200,39 @@ test "damaged input is reported on or refused" (in_log: Bool, position: u16, new
 
   expect report.write(granted, sittings, request).contains("Sections: ")
 }
+
+// Runs the tool on these rows, each under its header, and trusts every signal for 90 minutes.
+fn expect_report(allowance_rows: Str, log_rows: Str, stdout: Str, options: Str = "") {
+  with_tool(() => {
+    write_file("allowances", "{allowances_csv.lines()[0]}\n{allowance_rows}\n")
+    write_file("log", "{log_csv.lines()[0]}\n{log_rows}\n")
+    expect run_command("allowances log --heartbeat-timeout 5400 {options}".trim())
+      == CommandResult { stdout }
+  })
+}
+
+test "a readmit or a resume with nothing to end gets a caution" with scenarios {
+  log_rows = """
+    2026-05-04T09:00:00Z,ann,bio,essay,pc,page,
+    2026-05-04T09:20:00Z,ann,bio,,,resume,
+    2026-05-04T09:50:00Z,ann,bio,,,readmit,
+    2026-05-04T10:00:00Z,ann,bio,,,readmit,
+    2026-05-04T10:30:00Z,ann,bio,essay,,lock,
+    """
+  stdout = """
+    ann, bio: 2026-05-04 09:00:00 to 2026-05-04 10:30:00
+      Caution: line 4 is a readmit with no lockout in force, so the log may lack a lockout.
+      Caution: line 3 is a resume with no pause in force, so the log may lack a pause.
+
+      essay: the time was given
+        Allowed      90m 00s  60m 00s standard + 30m 00s extra
+        Working      90m 00s
+        Rest          0m 00s  of 10m 00s permitted
+        Unavailable   0m 00s
+
+    Sections: 0 short, 1 given, 0 submitted early, 0 undetermined.
+    Times are UTC. A device counts as offline 5400s after its last signal.
+
+    """
+  expect_report("ann,bio,essay,60,50%,10", log_rows, stdout)
+}
