@@ -1,6 +1,7 @@
 // Events that contradict the rest of the log, or that could be read two ways. Each puts a verdict
 // in doubt.
 import ./events { Action, Event, Seconds }
+import ./facts { is_first, is_in_order, lacks_start }
 import ./state { State }
 import ./timeline { Second }
 
@@ -10,9 +11,20 @@ pub type Conflict =
   | missing(event: MissingEvent, first_line: Int)
   | tie(line: Int, next_line: Int)
   | repeat(line: Int, first_line: Int)
+  | no_lockout(line: Int)
+  | no_pause(line: Int)
 
 // The events are in time order.
 pub fn find(events: [Event]) -> List<Conflict> {
+  claim every line: Int {
+    if is_in_order(events) {
+      result.has(:no_lockout(line))
+          == is_first(events, line, index => lacks_start(events, index, :lockout, :readmit))
+        and result.has(:no_pause(line))
+          == is_first(events, line, index => lacks_start(events, index, :pause, :resume))
+    }
+  }
+
   missing_events(events) + ties(events) + repeats(events)
 }
 

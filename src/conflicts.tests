@@ -1,4 +1,4 @@
-import ./events { Action }
+import ./events { Action, SectionAction }
 
 fn conflicts_in(actions: [Action]) -> List<Conflict> {
   find(List.filled_by(actions.size, at => Event { at, line: at + 1, action: actions[at] }))
@@ -42,4 +42,97 @@ test "an extension is a repeat only for the same section, length and second" {
   ]
   expect conflicts_at_once([extension] + others + [extension]) == [:repeat(4, 1)]
   expect conflicts_in([extension, extension]).is_empty()
+}
+
+table Wait   | seconds: Int {
+  no_time    | 0
+  a_second   | 1
+  four_hours | 14_400
+}
+
+// `pause` and `lockout` each begin one, or end the one that's in force.
+type Doing = pause | lockout | think | answer | disconnect | get_cut_off
+
+// One section of an ordinary sitting. The break before it can be of any length.
+data Part {
+  break_length: u16,
+  has_waiting_room: Bool,
+  logs_opening: Bool,
+  doings: List<(Wait, Doing)>,
+  is_submitted: Bool,
+}
+
+type Parts = List<Part> where it.size <= 3
+
+fn complete_log(parts: Parts) -> List<Event> {
+  var rows = List<(Int, Action)>(), is_paused = false, is_locked_out = false
+  for number, part in parts {
+    section = "part {number}"
+    heartbeat = Action.in_section(section, :heartbeat("pc", true))
+    if part.has_waiting_room { rows.push((part.break_length, heartbeat)) }
+    opening: SectionAction = if part.logs_opening { :open } else { :page("pc", true) }
+    rows.push((part.break_length, :in_section(section, opening)))
+    for (wait, doing) in part.doings {
+      if doing == :pause { is_paused = not is_paused }
+      if doing == :lockout { is_locked_out = not is_locked_out }
+      action: Action = match doing {
+        :pause => if is_paused { :pause } else { :resume }
+        :lockout => if is_locked_out { :lockout } else { :readmit }
+        :answer if not is_paused and not is_locked_out => :in_section(section, :answer("pc", "q"))
+        :think | :answer => heartbeat
+        :disconnect => :disconnect("pc")
+        :get_cut_off => :in_section(section, :lock)
+      }
+
+      rows.push((wait.seconds, action))
+      if doing == :get_cut_off {
+        rows.push((part.break_length, :in_section(section, :reopen)))
+      }
+    }
+
+    rows.push((1, :in_section(section, if part.is_submitted { :submit } else { :lock })))
+  }
+
+  timed(rows)
+}
+
+// Each row gives the seconds since the one before it. The first is on line 1.
+fn timed(rows: [(Int, Action)]) -> List<Event> {
+  var events = List<Event>(), at = 0
+  for (wait, action) in rows {
+    at += wait
+    events.push(Event { at, line: events.size + 1, action })
+  }
+
+  events
+}
+
+test "an ordinary sitting shows no sign of damage, even with every row repeated" (parts: Parts) {
+  events = complete_log(parts)
+  logged_twice = events.flat_map(event => [event, event])
+  for log in [events, logged_twice] { expect find(log).all(conflict => conflict is :tie(_, _)) }
+
+  // A second export's answer or opening can also land after a pause or a lock in its own second.
+  exported_twice = (events + events).sorted_by(event => event.at)
+  expect find(exported_twice).all(conflict => conflict is :tie(_, _) | :missing(_, _))
+}
+
+test "losing the start of any pause or lockout that took time gets a caution at its end" (
+  parts: Parts,
+) {
+  events = complete_log(parts)
+  for index, start in events {
+    if start.action is not :pause | :lockout { continue }
+    ending: Action = if start.action == :pause { :resume } else { :readmit }
+    end = events[index..].first_where(event => event.action == ending) else continue
+    if end.at == start.at { continue }
+
+    caution: Conflict = if start.action == :pause {
+      :no_pause(end.line)
+    } else {
+      :no_lockout(end.line)
+    }
+
+    expect find(events[..index] + events[index + 1..]).has(caution)
+  }
 }

@@ -202,3 +202,24 @@ pub spec fn is_true_to(timeline: Timeline, events: [Event], timeout: Int) -> Boo
       and bears_out(logged_by(events, now), activity, now, timeout)
   }
 }
+
+// The first event whose index passes the test is on this line.
+pub spec fn is_first(events: [Event], line: Int, passes: fn(Int) -> Bool) -> Bool {
+  any index in 0..events.size {
+    events[index].line == line
+      and passes(index)
+      and every earlier in 0..index { not passes(earlier) }
+  }
+}
+
+// The event at this index is an `end`, and `begin` was in force.
+pub spec fn ends(events: [Event], index: Int, begin: Action, end: Action) -> Bool {
+  events.get(index)?.action == end and is_in_force(events[..index], begin, end)
+}
+
+// The event at this index is an `end` that ends nothing, and nor did one before it in its second.
+pub spec fn lacks_start(events: [Event], index: Int, begin: Action, end: Action) -> Bool {
+  events.get(index)?.action == end and every other in 0..=index {
+    not (events[other].at == events[index].at and ends(events, other, begin, end))
+  }
+}

@@ -137,6 +137,12 @@ fn conflict_text(conflict: Conflict) -> Text {
     :repeat(line, first) => {
       "line {line} repeats the extension on line {first}, and may be only a copy"
     }
+    :no_lockout(line) => {
+      "line {line} is a readmit with no lockout in force, so the log may lack a lockout"
+    }
+    :no_pause(line) => {
+      "line {line} is a resume with no pause in force, so the log may lack a pause"
+    }
   }
 }
 
