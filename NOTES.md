@@ -13,9 +13,8 @@
 - **Do heartbeats show that a section is open?** We say no, since they may come from a waiting
   room. So if the log lacks its opening and first page, the time before the first answer is reported
   as missing, with no caution.
-- **Should more signs of a faulty log get a caution, or stop the report?** These get none. A resume
-  or a readmit whose pause or lockout is missing leaves that time as working. So does a lockout
-  logged under "Ann" for "ann", which is only counted as a sitting left out, and not even that with
+- **Should more signs of a faulty log get a caution, or stop the report?** These get none. A lockout
+  logged under "Ann" for "ann" leaves that time as working, and is only counted as a sitting left out, and not even that with
   `--student`. A retake under the same exam name adds to an unfinished first try. A device's rows in
   the wrong order within one second can gain or lose up to a heartbeat timeout.
 - **Is one missing second a shortfall?** We say yes. So 66.67% on top of 60 minutes is a second more
@@ -36,6 +35,10 @@
 5. If my section was locked for good before I had my time, every missing second is reported.
 6. Every answer of mine that arrived just after a premature cutoff is listed.
 7. No more of my pauses is called permitted rest than my allowance gives.
+8. A caution never changes a verdict or a number.
+9. If the log lost the start of my pause or lockout, and kept its end, I'm warned.
+10. A complete log of an ordinary sitting gets none of the cautions for a damaged log, even with
+    every row repeated.
 
 ## Other rules that a user would notice
 - A sitting is one student's events for one exam, so a retake needs its own exam name.

@@ -25,7 +25,10 @@ pub fn find(events: [Event]) -> List<Conflict> {
     }
   }
 
-  missing_events(events) + ties(events) + repeats(events)
+  var found = missing_events(events) + ties(events) + repeats(events)
+  if end_without_start(events, :lockout, :readmit) is some(line) { found.push(:no_lockout(line)) }
+  if end_without_start(events, :pause, :resume) is some(line) { found.push(:no_pause(line)) }
+  found
 }
 
 fn missing_before(event: Event, state: State) -> MissingEvent? {
@@ -40,6 +43,8 @@ fn missing_before(event: Event, state: State) -> MissingEvent? {
 
 // Returns the first sign of each kind of missing event.
 fn missing_events(events: [Event]) -> List<Conflict> {
+  claim every conflict in result { conflict is :missing(_, _) }
+
   // Devices don't matter here.
   var state = State.new(heartbeat_timeout: 0), first_lines = Map<MissingEvent, Int>()
   for event in events {
@@ -68,6 +73,8 @@ fn switch_of(action: Action) -> Switch? {
 // Finds different events that work one switch in the same second. The log may not have those in
 // their true order, and the effect of a wrong order can last for the rest of the sitting.
 fn ties(events: [Event]) -> List<Conflict> {
+  claim every conflict in result { conflict is :tie(_, _) }
+
   var latest = Map<Switch, Event>(), found = List<Conflict>()
   for event in events {
     switch = switch_of(event.action) else continue
@@ -84,6 +91,8 @@ fn ties(events: [Event]) -> List<Conflict> {
 // Finds extensions that are logged again in the same second, as when exports overlap. Unlike other
 // events, extensions add up.
 fn repeats(events: [Event]) -> List<Conflict> {
+  claim every conflict in result { conflict is :repeat(_, _) }
+
   var first_lines = Map<(Second, Text, Seconds), Int>(), found = List<Conflict>()
   for event in events {
     :in_section(section, :extension(length)) = event.action else continue
@@ -92,4 +101,42 @@ fn repeats(events: [Event]) -> List<Conflict> {
   }
 
   found
+}
+
+// Returns the line of the first `end` that has no `start` in force. One in the same second as an
+// `end` that had is only a copy.
+fn end_without_start(events: [Event], start: Action, end: Action) -> Int? {
+  claim every line: Int {
+    if is_in_order(events) {
+      (result == line) == is_first(events, line, index => lacks_start(events, index, start, end))
+    }
+  }
+
+  var is_in_force = false, ended_at: Second? = none
+  for index, event in events {
+    invariant is_in_force == facts.is_in_force(events[..index], start, end)
+    invariant if ended_at is some(at) {
+      any earlier in 0..index {
+        events[earlier].at == at and facts.ends(events, earlier, start, end)
+      }
+    }
+
+    invariant every earlier in 0..index {
+      if is_in_order(events) and facts.ends(events, earlier, start, end) {
+        ended_at is some(at) and events[earlier].at <= at
+      }
+    }
+
+    invariant every earlier in 0..index { not lacks_start(events, earlier, start, end) }
+
+    if event.action == end {
+      if not is_in_force and ended_at != event.at { return event.line }
+      is_in_force = false
+      ended_at = event.at
+    }
+
+    if event.action == start { is_in_force = true }
+  }
+
+  none
 }

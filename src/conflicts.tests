@@ -31,7 +31,8 @@ test "opening a closed section is flagged, but a late answer isn't" {
 test "each tie is flagged, but only between events that undo or compete with each other" {
   submit = Action.in_section("essay", :submit)
   expect conflicts_at_once([:pause, lock, :resume, submit]) == [:tie(1, 3), :tie(2, 4)]
-  expect conflicts_at_once([:pause, :readmit, lock, lock, :in_section("quiz", :submit)]).is_empty()
+  expect conflicts_at_once([:pause, :readmit, lock, lock, :in_section("quiz", :submit)])
+    == [:no_lockout(2)]
 }
 
 test "an extension is a repeat only for the same section, length and second" {
@@ -135,4 +136,11 @@ test "losing the start of any pause or lockout that took time gets a caution at 
 
     expect find(events[..index] + events[index + 1..]).has(caution)
   }
+}
+
+test "an end is only a copy in the second of one that ended something of its own kind" {
+  expect conflicts_at_once([:lockout, :readmit, :readmit]) == [:tie(1, 2)]
+  expect conflicts_in([:lockout, :readmit, :readmit]) == [:no_lockout(3)]
+  expect conflicts_at_once([:readmit, :readmit]) == [:no_lockout(1)]
+  expect conflicts_at_once([:lockout, :readmit, :resume]) == [:tie(1, 2), :no_pause(3)]
 }

@@ -303,12 +303,14 @@ test "reversing the rows of each second changes no verdict without a caution" (c
   events = events_of_changes(changes)
   audit = audit_essay(events.reversed().sorted_by(event => event.at))
   expect audit.findings[0].verdict == audit_essay(events).findings[0].verdict
-    or not audit.conflicts.is_empty()
+    or audit.conflicts.any(conflict => conflict is :tie(_, _) | :repeat(_, _))
 }
 
-test "changes that each have their own second get no caution" (changes: Changes) {
+test "changes that each have their own second get no caution, unless an end has no start" (
+  changes: Changes,
+) {
   expect audit_essay(events_of_changes(changes.map(change => (change.0, true)))).conflicts
-    .is_empty()
+    .all(conflict => conflict is :no_lockout(_) | :no_pause(_))
 }
 
 // `copied` says which rows a second export also has. Its copies come after the first's.
@@ -320,7 +322,7 @@ fn expect_copies_are_harmless_or_flagged(events: [Event], copied: [Bool]) {
 
   audit = audit_essay(both.sorted_by(event => event.at))
   expect audit.findings[0].verdict == audit_essay(events).findings[0].verdict
-    or not audit.conflicts.is_empty()
+    or audit.conflicts.any(conflict => conflict is :tie(_, _) | :repeat(_, _))
 }
 
 test "joining overlapping exports changes no verdict without a caution" (
