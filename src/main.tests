@@ -236,3 +236,28 @@ test "a readmit or a resume with nothing to end gets a caution" with scenarios {
     """
   expect_report("ann,bio,essay,60,50%,10", log_rows, stdout)
 }
+
+test "rows in other capitals get a caution, and stay left out" with scenarios {
+  log_rows = """
+    2026-05-04T09:00:00Z,zoë,bio,essay,pc,page,
+    2026-05-04T09:50:00Z,zoë,BIO,,,readmit,
+    2026-05-04T09:20:00Z,ZOË,bio,,,lockout,
+    2026-05-04T10:30:00Z,zoë,bio,essay,,lock,
+    """
+  stdout = """
+    zoë, bio: 2026-05-04 09:00:00 to 2026-05-04 10:30:00
+      Caution: line 4 names this sitting in other capitals, and was left out.
+
+      essay: the time was given
+        Allowed      90m 00s  60m 00s standard + 30m 00s extra
+        Working      90m 00s
+        Rest          0m 00s  of 10m 00s permitted
+        Unavailable   0m 00s
+
+    Sections: 0 short, 1 given, 0 submitted early, 0 undetermined.
+    Left out: 1 sitting with no allowances.
+    Times are UTC. A device counts as offline 5400s after its last signal.
+
+    """
+  expect_report("zoë,bio,essay,60,50%,10", log_rows, stdout, "--student zoë")
+}
