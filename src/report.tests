@@ -219,3 +219,64 @@ test "an extension that's logged twice gets a caution" {
     """
   expect report.contains(expected)
 }
+
+// Spellings with the same `plain` differ only in their capitals.
+table Student | spelling: Str | plain: Str {
+  lower       | "zoë"         | "zoë"
+  title       | "Zoë"         | "zoë"
+  upper       | "ZOË"         | "zoë"
+  unaccented  | "Zoe"         | "zoe"
+}
+
+table Exam | spelling: Str | plain: Str {
+  lower    | "maß"         | "maß"
+  upper    | "MASS"        | "maß"
+  other    | "law"         | "law"
+}
+
+type Tenths = Int where 0 <= it <= 19
+data Row { student: Student, exam: Exam, time: Tenths, is_lockout: Bool }
+
+fn Row.text(self, exam_suffix: Str) -> Text {
+  event = if @is_lockout { "lockout" } else { "page" }
+  time = "2026-05-04T09:00:0{@time / 10}.{@time % 10}Z"
+  "{@student.spelling},{@exam.spelling}{exam_suffix},{time},essay,pc,{event},\n"
+}
+
+test "the earliest row in other capitals adds a caution to the report, and changes nothing else" (
+  rows: List<Row>,
+  is_title_allowed: Bool,
+  is_for_one_student: Bool,
+) {
+  allowed: List<Student> = if is_title_allowed { [:lower, :title] } else { [:lower] }
+  granted = allowances.parse(
+    "student,exam,section,standard_minutes,extra_time,rest_minutes\n"
+      + allowed.map(student => "{student.spelling},maß,essay,4,50%,1\n").join("")
+  )
+
+  // The second log has the same rows, but those with no allowances are plainly another exam's.
+  var log_csv = "student,exam,time,section,device,event,detail\n", renamed_csv = copy log_csv
+  var miscased = List<(Int, Int)>()
+  for index, row in rows {
+    is_left_out = not allowed.has(row.student) or row.exam != :lower
+    log_csv.add(row.text(""))
+    renamed_csv.add(row.text(if is_left_out { " 2" } else { "" }))
+    if is_left_out and row.student.plain == "zoë" and row.exam.plain == "maß" {
+      miscased.push((row.time, index + 2))
+    }
+  }
+
+  request = Request {
+    policy: Policy { heartbeat_timeout: 60, late_window: 300 },
+    student: if is_for_one_student { "zoë" } else { none },
+    shows_timeline: true,
+  }
+
+  var expected = write(granted, log.parse(renamed_csv), request)
+  if miscased.min() is some((_, line)) {
+    caution = "Caution: line {line} names this sitting in other capitals, and was left out."
+    expected = expected.replace("\n\n  essay:", "\n  {caution}\n\n  essay:")
+  }
+
+  expect write(granted, log.parse(log_csv), request) == expected
+}
