@@ -1,9 +1,15 @@
 // The disability office's allowances: one row for each student, exam and section.
 import csv
+import unicode
 import ./events { Seconds }
 import ./rows
 
 pub data SittingId { student: Text, exam: Text }
+
+// Two ids give the same one if they differ only in upper and lower case.
+pub fn SittingId.folded(self) -> SittingId {
+  SittingId { student: unicode.fold_full(@student), exam: unicode.fold_full(@exam) }
+}
 
 // Rest is on top of the working time.
 pub data Allowance { standard: Seconds, extra: Seconds, rest: Seconds }

@@ -13,9 +13,11 @@ pub type Conflict =
   | repeat(line: Int, first_line: Int)
   | no_lockout(line: Int)
   | no_pause(line: Int)
+  | other_capitals(line: Int)
 
-// The events are in time order.
-pub fn find(events: [Event]) -> List<Conflict> {
+// The events are in time order. `miscased_line` is the first row that isn't among them only because
+// it names the sitting in other capitals.
+pub fn find(events: [Event], miscased_line: Int? = none) -> List<Conflict> {
   claim every line: Int {
     if is_in_order(events) {
       result.has(:no_lockout(line))
@@ -28,6 +30,7 @@ pub fn find(events: [Event]) -> List<Conflict> {
   var found = missing_events(events) + ties(events) + repeats(events)
   if end_without_start(events, :lockout, :readmit) is some(line) { found.push(:no_lockout(line)) }
   if end_without_start(events, :pause, :resume) is some(line) { found.push(:no_pause(line)) }
+  if miscased_line is some(line) { found.push(:other_capitals(line)) }
   found
 }
 

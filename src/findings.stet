@@ -173,7 +173,13 @@ fn examine(
 }
 
 // Examines each section that has an allowance, and then any others that the log names.
-pub fn audit(allowances: Map<Text, Allowance>, events: [Event], policy: Policy) -> Audit {
+// `miscased_line` only adds a caution.
+pub fn audit(
+  allowances: Map<Text, Allowance>,
+  events: [Event],
+  policy: Policy,
+  miscased_line: Int? = none,
+) -> Audit {
   proved require facts.is_in_order(events)
 
   claim if not events.is_empty() {
@@ -206,5 +212,5 @@ pub fn audit(allowances: Map<Text, Allowance>, events: [Event], policy: Policy) 
 
   findings =
     sections.map(section => examine(section, allowances.get(section), events, timeline, policy))
-  Audit { timeline, findings, conflicts: conflicts.find(events) }
+  Audit { timeline, findings, conflicts: conflicts.find(events, miscased_line) }
 }

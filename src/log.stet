@@ -6,7 +6,8 @@ import ./events { Action, Event, SectionAction }
 import ./facts
 import ./rows
 
-// Each sitting's events, in time order.
+// Each sitting's events, in time order. The sittings are in the order of their first events, by
+// exact time and then by line.
 pub type Sittings = Map<SittingId, List<Event>>
 
 // An event with its exact time, which orders the events of one second.
@@ -52,6 +53,11 @@ fn read_entry(row: csv.Reader) -> Entry {
   Entry { moment, event: Event { at: moment.seconds(), line: row.line, action: read_action(row) } }
 }
 
+// Returns the time and the line of a sitting's first event.
+fn start_of(entries: [Entry]) -> (Moment, Int) {
+  entries.map(entry => (entry.moment, entry.event.line)).min() else panic("a sitting has a row")
+}
+
 pub fn parse(text: Str) -> Sittings {
   claim if succeeds {
     every _, events in result { facts.is_in_order(events) }
@@ -63,12 +69,14 @@ pub fn parse(text: Str) -> Sittings {
     by_sitting.get_or_insert(allowances.sitting_id(row), []).push(read_entry(row))
   }
 
+  starts = by_sitting.map((id, entries) => (id, start_of(entries)))
   var sittings: Sittings = Map()
-  for id, edit entries in by_sitting {
+  for (id, _) in starts.sorted_by(start => start.1) {
     invariant every _, events in sittings { facts.is_in_order(events) }
 
+    var entries = by_sitting.swap_remove(id) else panic("each sitting has one start")
     entries.sort_by(entry => entry.moment)  // Ties keep the file's order.
-    sittings[id] = replace(edit entries, []).map(entry => entry.event)
+    sittings[id] = entries.map(entry => entry.event)
   }
 
   sittings

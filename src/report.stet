@@ -143,6 +143,7 @@ fn conflict_text(conflict: Conflict) -> Text {
     :no_pause(line) => {
       "line {line} is a resume with no pause in force, so the log may lack a pause"
     }
+    :other_capitals(line) => "line {line} names this sitting in other capitals, and was left out"
   }
 }
 
@@ -190,13 +191,25 @@ fn summary(verdicts: [Verdict]) -> Text {
   "Sections: {short} short, {given} given, {submitted} submitted early, {undetermined} undetermined."
 }
 
+// For each folded id, returns the line of the earliest row whose own sitting has no allowances.
+fn first_lines_left_out(allowances: Allowances, sittings: Sittings) -> Map<SittingId, Int> {
+  var lines = Map<SittingId, Int>()
+  for id, events in sittings {
+    if not allowances.has(id) { _ = lines.get_or_insert(id.folded(), events[0].line) }
+  }
+
+  lines
+}
+
 pub fn write(allowances: Allowances, sittings: Sittings, request: Request) -> Text {
   proved require every _, events in sittings { facts.is_in_order(events) }
 
+  left_out_lines = first_lines_left_out(allowances, sittings)
   var out = "", verdicts = List<Verdict>()
   for id, sections in allowances {
     if not request.wants(id) { continue }
-    audit = findings.audit(sections, sittings.get(id) else [], request.policy)
+    miscased_line = left_out_lines.get(id.folded())
+    audit = findings.audit(sections, sittings.get(id) else [], request.policy, miscased_line)
     add_sitting(edit out, id, audit, is_logged: sittings.has(id))
     if request.shows_timeline { add_timeline(edit out, audit.timeline) }
     verdicts += audit.findings.map(finding => finding.verdict)
