@@ -261,3 +261,27 @@ test "rows in other capitals get a caution, and stay left out" with scenarios {
     """
   expect_report("zoë,bio,essay,60,50%,10", log_rows, stdout, "--student zoë")
 }
+
+test "a second try a week later gets a caution" with scenarios {
+  log_rows = """
+    2026-05-04T09:00:00Z,ann,bio,essay,pc,page,
+    2026-05-04T09:40:00Z,ann,bio,,pc,disconnect,
+    2026-05-11T09:00:00Z,ann,bio,essay,pc,page,
+    2026-05-11T10:00:00Z,ann,bio,essay,,lock,
+    """
+  stdout = """
+    ann, bio: 2026-05-04 09:00:00 to 2026-05-11 10:00:00
+      Caution: line 4 follows over 4 hours of silence with a section open, so the log may hold a retake.
+
+      essay: the time was given
+        Allowed         90m 00s  60m 00s standard + 30m 00s extra
+        Working        100m 00s
+        Rest             0m 00s  of 10m 00s permitted
+        Unavailable  10040m 00s  offline 10040m 00s
+
+    Sections: 0 short, 1 given, 0 submitted early, 0 undetermined.
+    Times are UTC. A device counts as offline 5400s after its last signal.
+
+    """
+  expect_report("ann,bio,essay,60,50%,10", log_rows, stdout)
+}
