@@ -144,3 +144,21 @@ test "an end is only a copy in the second of one that ended something of its own
   expect conflicts_at_once([:readmit, :readmit]) == [:no_lockout(1)]
   expect conflicts_at_once([:lockout, :readmit, :resume]) == [:tie(1, 2), :no_pause(3)]
 }
+
+test "a retake gets a caution, wherever in a section the first try broke off" (
+  part: Part,
+  retake: Part,
+  delay: u32,
+) {
+  first_try = complete_log([part])
+  for count in 1..first_try.size {
+    last = first_try[count - 1]
+    is_waiting = count == 1 and part.has_waiting_room
+    if is_waiting or last.action is :in_section(_, :lock) { continue }
+
+    start = last.at + 14_401 + delay
+    second_try = complete_log([retake])
+      .map(event => Event { ..event, at: start + event.at, line: count + event.line })
+    expect find(first_try[..count] + second_try).has(:retake(count + 1))
+  }
+}

@@ -223,3 +223,10 @@ pub spec fn lacks_start(events: [Event], index: Int, begin: Action, end: Action)
     not (events[other].at == events[index].at and ends(events, other, begin, end))
   }
 }
+
+// The event at this index came over four hours after the one before, with a section open meanwhile.
+pub spec fn follows_long_silence(events: [Event], index: Int) -> Bool {
+  0 < index < events.size
+    and events[index].at - events[index - 1].at > 14_400
+    and any section: Text { is_open(events[..index], section) }
+}

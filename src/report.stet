@@ -144,6 +144,9 @@ fn conflict_text(conflict: Conflict) -> Text {
       "line {line} is a resume with no pause in force, so the log may lack a pause"
     }
     :other_capitals(line) => "line {line} names this sitting in other capitals, and was left out"
+    :retake(line) => {
+      "line {line} follows over 4 hours of silence with a section open, so the log may hold a retake"
+    }
   }
 }
 
