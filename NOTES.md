@@ -13,7 +13,7 @@
 - **Do heartbeats show that a section is open?** We say no, since they may come from a waiting
   room. So if the log lacks its opening and first page, the time before the first answer is reported
   as missing, with no caution.
-- **Should more signs of a faulty log get a caution, or stop the report?** These get none. A retake under the same exam name adds to an unfinished first try. A device's rows in
+- **Should more signs of a faulty log get a caution, or stop the report?** These get none. A device's rows in
   the wrong order within one second can gain or lose up to a heartbeat timeout.
 - **Is one missing second a shortfall?** We say yes. So 66.67% on top of 60 minutes is a second more
   than the 100 minutes that a platform would give, and is reported as short.

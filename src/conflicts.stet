@@ -5,6 +5,8 @@ import ./facts { follows_long_silence, is_first, is_in_order, lacks_start }
 import ./state { State }
 import ./timeline { Second }
 
+const max_silence: Seconds = 4 * 60 * 60
+
 pub type MissingEvent = resume | readmit | reopen
 
 pub type Conflict =
@@ -37,6 +39,7 @@ pub fn find(events: [Event], miscased_line: Int? = none) -> List<Conflict> {
   if end_without_start(events, :lockout, :readmit) is some(line) { found.push(:no_lockout(line)) }
   if end_without_start(events, :pause, :resume) is some(line) { found.push(:no_pause(line)) }
   if miscased_line is some(line) { found.push(:other_capitals(line)) }
+  if after_long_silence(events) is some(line) { found.push(:retake(line)) }
   found
 }
 
@@ -145,6 +148,31 @@ fn end_without_start(events: [Event], start: Action, end: Action) -> Int? {
     }
 
     if event.action == start { is_in_force = true }
+  }
+
+  none
+}
+
+// Returns the line of the first event that comes after too long a silence with a section open.
+fn after_long_silence(events: [Event]) -> Int? {
+  claim every line: Int {
+    (result == line) == is_first(events, line, index => follows_long_silence(events, index))
+  }
+
+  var state = State.new(heartbeat_timeout: 0)
+  for index, event in events {
+    invariant every section: Text {
+      (state.phase(section) == :closed) == facts.is_closed(events[..index], section)
+        and (state.phase(section) == :open) == facts.is_open(events[..index], section)
+    }
+
+    invariant every earlier in 0..index { not follows_long_silence(events, earlier) }
+
+    if not state.open_sections.is_empty() and event.at - events[index - 1].at > max_silence {
+      return event.line
+    }
+
+    state.apply(event)
   }
 
   none

@@ -162,3 +162,9 @@ test "a retake gets a caution, wherever in a section the first try broke off" (
     expect find(first_try[..count] + second_try).has(:retake(count + 1))
   }
 }
+
+test "only the first silence of over four hours with a section open is flagged" {
+  expect find(timed([(0, answer), (14_400, answer), (14_401, answer), (14_401, lock)]))
+    == [:retake(3)]
+  expect find(timed([(0, :pause), (14_401, :resume), (0, lock), (14_401, answer)])).is_empty()
+}
