@@ -1,7 +1,7 @@
 // Events that contradict the rest of the log, or that could be read two ways. Each puts a verdict
 // in doubt.
 import ./events { Action, Event, Seconds }
-import ./facts { follows_long_silence, is_first, is_in_order, lacks_start }
+import ./facts { follows_long_silence, is_first, is_in_order, lacks_opening, lacks_start }
 import ./state { State }
 import ./timeline { Second }
 
@@ -17,6 +17,7 @@ pub type Conflict =
   | no_pause(line: Int)
   | other_capitals(line: Int)
   | retake(line: Int)
+  | no_opening(line: Int)
 
 // The events are in time order. `miscased_line` is the first row that isn't among them only because
 // it names the sitting in other capitals.
@@ -33,6 +34,10 @@ pub fn find(events: [Event], miscased_line: Int? = none) -> List<Conflict> {
   claim every line: Int {
     result.has(:retake(line))
       == is_first(events, line, index => follows_long_silence(events, index))
+  }
+
+  claim every line: Int {
+    result.has(:no_opening(line)) == is_first(events, line, index => lacks_opening(events, index))
   }
 
   var found = missing_events(events) + ties(events) + repeats(events)

@@ -168,3 +168,19 @@ test "only the first silence of over four hours with a section open is flagged" 
     == [:retake(3)]
   expect find(timed([(0, :pause), (14_401, :resume), (0, lock), (14_401, answer)])).is_empty()
 }
+
+test "losing a section's opening gets a caution, if it would hide any heartbeat's work" (
+  parts: Parts,
+) {
+  events = complete_log(parts)
+  for index, opening in events {
+    :in_section(section, :open | :page(_, _)) = opening.action else continue
+    next = events[index + 1..].first_where(event => event.action is :in_section(_, _))
+    if next?.action is not some(:in_section(_, :heartbeat(_, _))) { continue }
+
+    heartbeat = events.first_where(
+      event => event.action == :in_section(section, :heartbeat("pc", true))
+    ) else panic("there's one after the opening")
+    expect find(events[..index] + events[index + 1..]).has(:no_opening(heartbeat.line))
+  }
+}

@@ -230,3 +230,24 @@ pub spec fn follows_long_silence(events: [Event], index: Int) -> Bool {
     and events[index].at - events[index - 1].at > 14_400
     and any section: Text { is_open(events[..index], section) }
 }
+
+pub spec fn opens_or_closes(event: Event, section: Str) -> Bool {
+  event.action is :in_section(name, :open | :reopen | :page(_, _) | :answer(_, _) | :lock | :submit)
+    and name == section
+}
+
+pub spec fn first_opens_or_closes(events: [Event], index: Int, section: Str) -> Bool {
+  events.get(index) is some(event)
+    and opens_or_closes(event, section)
+    and every earlier in 0..index { not opens_or_closes(events[earlier], section) }
+}
+
+// The event at this index is a healthy heartbeat, and what first opens or closes its section is a
+// later answer, lock or submission.
+pub spec fn lacks_opening(events: [Event], index: Int) -> Bool {
+  events.get(index)?.action is some(:in_section(section, :heartbeat(_, true)))
+    and any later in index + 1..events.size {
+      first_opens_or_closes(events, later, section)
+        and events[later].action is :in_section(_, :answer(_, _) | :lock | :submit)
+    }
+}

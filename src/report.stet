@@ -147,6 +147,9 @@ fn conflict_text(conflict: Conflict) -> Text {
     :retake(line) => {
       "line {line} follows over 4 hours of silence with a section open, so the log may hold a retake"
     }
+    :no_opening(line) => {
+      "line {line} is a heartbeat before its section opened, so the log may lack an open"
+    }
   }
 }
 
