@@ -10,9 +10,6 @@
 - **How much does a reopening offer?** With no extension since the lock, we take it to offer all
   that was owed, even if a short extension came just before the lock. With one, we take it to offer
   only that, even if it came well into the reopening. Either can be wrong, and the log has no timer.
-- **Do heartbeats show that a section is open?** We say no, since they may come from a waiting
-  room. So if the log lacks its opening and first page, the time before the first answer is reported
-  as missing, with no caution.
 - **Should more signs of a faulty log get a caution, or stop the report?** These get none. A device's rows in
   the wrong order within one second can gain or lose up to a heartbeat timeout.
 - **Is one missing second a shortfall?** We say yes. So 66.67% on top of 60 minutes is a second more

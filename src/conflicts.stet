@@ -1,6 +1,6 @@
 // Events that contradict the rest of the log, or that could be read two ways. Each puts a verdict
 // in doubt.
-import ./events { Action, Event, Seconds }
+import ./events { Action, Event, Phase, Seconds }
 import ./facts { follows_long_silence, is_first, is_in_order, lacks_opening, lacks_start }
 import ./state { State }
 import ./timeline { Second }
@@ -45,6 +45,7 @@ pub fn find(events: [Event], miscased_line: Int? = none) -> List<Conflict> {
   if end_without_start(events, :pause, :resume) is some(line) { found.push(:no_pause(line)) }
   if miscased_line is some(line) { found.push(:other_capitals(line)) }
   if after_long_silence(events) is some(line) { found.push(:retake(line)) }
+  if heartbeat_without_opening(events) is some(line) { found.push(:no_opening(line)) }
   found
 }
 
@@ -178,6 +179,41 @@ fn after_long_silence(events: [Event]) -> Int? {
     }
 
     state.apply(event)
+  }
+
+  none
+}
+
+// Returns the line of the first healthy heartbeat that comes before its section opens or closes,
+// and leads to an answer, a lock or a submission. A waiting room's would lead to an opening.
+fn heartbeat_without_opening(events: [Event]) -> Int? {
+  claim every line: Int {
+    (result == line) == is_first(events, line, index => lacks_opening(events, index))
+  }
+
+  // The index of the event that first opens or closes each section.
+  var firsts = Map<Text, Int>()
+  for index, event in events {
+    invariant every section: Text {
+      if firsts.get(section) is some(first) {
+        first < index and facts.first_opens_or_closes(events, first, section)
+      } else {
+        every earlier in 0..index { not facts.opens_or_closes(events[earlier], section) }
+      }
+    }
+
+    :in_section(section, action) = event.action else continue
+    if Phase.waiting.after(action) != :waiting { _ = firsts.get_or_insert(section, index) }
+  }
+
+  for index, event in events {
+    invariant every earlier in 0..index { not lacks_opening(events, earlier) }
+
+    :in_section(section, :heartbeat(_, true)) = event.action else continue
+    first = firsts.get(section) else continue
+    if index < first and events[first].action is :in_section(_, :answer(_, _) | :lock | :submit) {
+      return event.line
+    }
   }
 
   none

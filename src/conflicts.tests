@@ -184,3 +184,19 @@ test "losing a section's opening gets a caution, if it would hide any heartbeat'
     expect find(events[..index] + events[index + 1..]).has(:no_opening(heartbeat.line))
   }
 }
+
+fn heartbeat_in(section: Str, is_healthy: Bool = true) -> Action {
+  :in_section(section, :heartbeat("pc", is_healthy))
+}
+
+test "a waiting room's heartbeats, and those that fail or lead nowhere, aren't flagged" {
+  opening = each(SectionAction.open, :page("pc", true), :page("pc", false), :reopen)
+  expect conflicts_in([heartbeat_in("essay"), :in_section("essay", opening), lock]).is_empty()
+  expect conflicts_in([heartbeat_in("essay", false), heartbeat_in("quiz"), lock]).is_empty()
+}
+
+test "of two sections with no opening, the one with the earlier heartbeat is flagged" {
+  quiz_lock = Action.in_section("quiz", :lock)
+  expect conflicts_in([heartbeat_in("quiz"), heartbeat_in("essay"), answer, quiz_lock])
+    == [:no_opening(1)]
+}

@@ -310,3 +310,76 @@ test "heartbeats and then a lock, with no opening, get a caution" with scenarios
     """
   expect_report("ann,bio,essay,60,50%,10", log_rows, stdout)
 }
+
+test "a complete log gets no caution for a waiting room, copies or a night between sections"
+    with scenarios {
+  log_rows = """
+    2026-05-04T08:55:00Z,ann,bio,essay,pc,heartbeat,ok
+    2026-05-04T09:00:00Z,ann,bio,essay,pc,page,
+    2026-05-04T09:10:00Z,ann,bio,,,pause,
+    2026-05-04T09:15:00Z,ann,bio,,,resume,
+    2026-05-04T09:15:00Z,ann,bio,,,resume,
+    2026-05-04T09:20:00Z,ann,bio,,,lockout,
+    2026-05-04T13:20:00Z,ann,bio,,,readmit,
+    2026-05-04T13:20:00Z,ann,bio,,,readmit,
+    2026-05-04T13:20:00Z,ann,bio,essay,pc,page,
+    2026-05-04T14:35:00Z,ann,bio,essay,,lock,
+    2026-05-05T09:00:00Z,ann,bio,quiz,pc,page,
+    2026-05-05T09:15:00Z,ann,bio,quiz,,lock,
+    """
+  stdout = """
+    ann, bio: 2026-05-04 08:55:00 to 2026-05-05 09:15:00
+
+      essay: the time was given
+        Allowed       90m 00s  60m 00s standard + 30m 00s extra
+        Working       90m 00s
+        Rest           5m 00s  of 10m 00s permitted
+        Unavailable  240m 00s  lockout 240m 00s
+
+      quiz: the time was given
+        Allowed      15m 00s  10m 00s standard + 5m 00s extra
+        Working      15m 00s
+        Rest          0m 00s  of 0m 00s permitted
+        Unavailable   0m 00s
+
+    Sections: 0 short, 2 given, 0 submitted early, 0 undetermined.
+    Times are UTC. A device counts as offline 5400s after its last signal.
+
+    """
+  expect_report("ann,bio,essay,60,50%,10\nann,bio,quiz,10,50%,0", log_rows, stdout)
+}
+
+test "the cautions for a damaged log follow the others, in their own order" with scenarios {
+  log_rows = """
+    2026-05-04T08:59:00Z,ann,bio,essay,pc,heartbeat,error
+    2026-05-04T09:00:00Z,ann,bio,essay,pc,heartbeat,ok
+    2026-05-04T09:20:00Z,ann,bio,essay,pc,answer,q1
+    2026-05-04T09:30:00Z,ann,bio,,pc,disconnect,
+    2026-05-04T13:30:01Z,ann,bio,,,readmit,
+    2026-05-04T13:31:00Z,Ann,bio,,,pause,
+    2026-05-04T13:40:00Z,ann,bio,essay,,lock,
+    2026-05-04T13:41:00Z,ann,bio,essay,,open,
+    """
+  stdout = """
+    ann, bio: 2026-05-04 08:59:00 to 2026-05-04 13:41:00
+      Caution: line 9 opens a section that had closed, so the log may lack a reopen.
+      Caution: line 6 is a readmit with no lockout in force, so the log may lack a lockout.
+      Caution: line 7 names this sitting in other capitals, and was left out.
+      Caution: line 6 follows over 4 hours of silence with a section open, so the log may hold a retake.
+      Caution: line 3 is a heartbeat before its section opened, so the log may lack an open.
+
+      essay: SHORT by 80m 00s
+        Allowed       90m 00s  60m 00s standard + 30m 00s extra
+        Working       10m 00s
+        Rest           0m 00s  of 10m 00s permitted
+        Unavailable  250m 00s  offline 250m 00s
+        Cut off at 2026-05-04 13:40:00 (line 8) with 80m 00s owed.
+          Never reopened.
+
+    Sections: 1 short, 0 given, 0 submitted early, 0 undetermined.
+    Left out: 1 sitting with no allowances.
+    Times are UTC. A device counts as offline 5400s after its last signal.
+
+    """
+  expect_report("ann,bio,essay,60,50%,10", log_rows, stdout)
+}
