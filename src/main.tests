@@ -383,3 +383,33 @@ test "the cautions for a damaged log follow the others, in their own order" with
     """
   expect_report("ann,bio,essay,60,50%,10", log_rows, stdout)
 }
+
+test "two thirds extra on an hour is 40 minutes" with scenarios {
+  log_rows = """
+    2026-05-04T09:00:00Z,ann,bio,essay,pc,page,
+    2026-05-04T10:00:00Z,ann,bio,essay,pc,heartbeat,ok
+    2026-05-04T10:40:00Z,ann,bio,essay,,lock,
+    2026-05-04T10:40:00Z,ann,bio,quiz,pc,page,
+    2026-05-04T10:41:02Z,ann,bio,quiz,,lock,
+    """
+  stdout = """
+    ann, bio: 2026-05-04 09:00:00 to 2026-05-04 10:41:02
+
+      essay: the time was given
+        Allowed      100m 00s  60m 00s standard + 40m 00s extra
+        Working      100m 00s
+        Rest           0m 00s  of 0m 00s permitted
+        Unavailable    0m 00s
+
+      quiz: the time was given
+        Allowed      1m 02s  1m 00s standard + 0m 02s extra
+        Working      1m 02s
+        Rest         0m 00s  of 0m 00s permitted
+        Unavailable  0m 00s
+
+    Sections: 0 short, 2 given, 0 submitted early, 0 undetermined.
+    Times are UTC. A device counts as offline 5400s after its last signal.
+
+    """
+  expect_report("ann,bio,essay,60,66.67%,0\nann,bio,quiz,1,2.5%,0", log_rows, stdout)
+}
