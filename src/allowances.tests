@@ -37,3 +37,24 @@ test "a mistake is reported with its line" {
   expect complaint(header + "ann,bio,a,60,0,0\nann,bio,a,60,50%,0")
     == "line 3: the student already has an allowance for this section"
 }
+
+// Beyond 166 minutes, two decimals can be half a second out.
+test "any whole minutes, written as a percentage to two decimals, come back exactly" {
+  for standard in 1..=166 {
+    for extra in 0..=2 * standard {
+      hundredths = (20_000 * extra + standard) / (2 * standard)
+      expect parse_extra(percent_text(hundredths), standard * 60) == extra * 60
+    }
+  }
+}
+
+test "a percentage is never more than half a second out, and a half goes up" (
+  minutes: u16,
+  hundredths: u16,
+) {
+  standard = Int(minutes) * 60
+  extra = parse_extra(percent_text(hundredths), standard) else panic("it's a valid percentage")
+  expect -5000 < extra * 10_000 - standard * hundredths <= 5000
+}
+
+fn percent_text(hundredths: Int) -> Text { "{hundredths / 100}.{(hundredths % 100).zero_pad(2)}%" }
