@@ -12,8 +12,6 @@
   only that, even if it came well into the reopening. Either can be wrong, and the log has no timer.
 - **Should more signs of a faulty log get a caution, or stop the report?** These get none. A device's rows in
   the wrong order within one second can gain or lose up to a heartbeat timeout.
-- **Is one missing second a shortfall?** We say yes. So 66.67% on top of 60 minutes is a second more
-  than the 100 minutes that a platform would give, and is reported as short.
 - **Who bears a pause that outlasts the permitted rest?** We call the excess unavailable, under its
   own cause, so it can add to a shortfall. The office may prefer to deduct it.
 - **When does an outage begin?** We trust a device for 60 seconds after its last healthy signal, so
@@ -41,8 +39,6 @@
   them.
 - Events are ordered by their exact time, and ties by their line. Time is then counted in whole
   seconds.
-- A percentage of extra time is rounded up to a whole second. There's no tolerance, so one missing
-  second is a shortfall.
 - Time and rest left over in one section don't carry to another.
 - If several sections are open, a second goes to one that a healthy device is showing. Among those,
   or if there are none, it goes to the one with the latest opening, page or answer.

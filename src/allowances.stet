@@ -27,7 +27,7 @@ pub fn sitting_id(row: csv.Reader) -> SittingId {
 }
 
 // Reads "50%", "15m" or "0". Any other bare number is refused, since 1.5 could be a multiplier, a
-// percentage or minutes. Part of a second is rounded in the student's favor.
+// percentage or minutes. A percentage is rounded to the nearest second, and a half goes up.
 fn parse_extra(text: Str, standard: Seconds) -> Seconds? {
   if text == "0" { return 0 }
   if text.strip_suffix("m") is some(minutes) { return rows.parse_minutes(minutes) }
@@ -35,7 +35,7 @@ fn parse_extra(text: Str, standard: Seconds) -> Seconds? {
   percent = try Percent.read(try text.strip_suffix("%"))
   if percent < 0 { return none }
   whole: Percent = 100
-  Seconds.of(try standard.mul_div(percent.units, whole.units, :up))
+  Seconds.of(try standard.mul_div(percent.units, whole.units, :half_up))
 }
 
 fn read_allowance(row: csv.Reader) -> Allowance {

@@ -5,10 +5,12 @@ fn complaint(text: Str) -> Text {
   "accepted"
 }
 
-test "extra time is a percentage, rounded up, or minutes" {
+test "extra time is a percentage, to the nearest second, or minutes" {
   expect parse_extra("50%", 3600) == 1800
   expect parse_extra("33.33%", 3600) == 1200
-  expect parse_extra("0.01%", 60) == 1
+  expect parse_extra("0.01%", 60) == 0
+  expect parse_extra("2.5%", 60) == 2
+  expect parse_extra("7.5%", 60) == 5
   expect parse_extra("15m", 3600) == 900
   expect parse_extra("0", 3600) == 0
 }
