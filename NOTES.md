@@ -1,22 +1,7 @@
 # Notes
 
 ## Open questions for the owner
-- **What do the real files look like?** The spec gives no format, so both inputs are CSV files of
-  our own design. A platform's export has to be converted.
-- **Is time that a student leaves unused by submitting a shortfall?** We report it apart, as unused.
-  So a student who's owed 90 minutes, and submits at 59m 55s because the timer wrongly ends at 60,
-  has no shortfall, even if the lock follows 5 seconds later. Nor has one who lost 30 minutes to a
-  lockout and submits just before the end. We could call these undetermined, or short.
-- **How much does a reopening offer?** With no extension since the lock, we take it to offer all
-  that was owed, even if a short extension came just before the lock. With one, we take it to offer
-  only that, even if it came well into the reopening. Either can be wrong, and the log has no timer.
-- **Should more signs of a faulty log get a caution, or stop the report?** These get none. A device's rows in
-  the wrong order within one second can gain or lose up to a heartbeat timeout.
-- **Who bears a pause that outlasts the permitted rest?** We call the excess unavailable, under its
-  own cause, so it can add to a shortfall. The office may prefer to deduct it.
-- **When does an outage begin?** We trust a device for 60 seconds after its last healthy signal, so
-  up to that much of each unannounced outage counts as working time.
-- **How soon is "just after" a cutoff?** We take five minutes.
+None.
 
 ## Rules that must always hold
 1. Every second of my sitting has exactly one label, and counts toward at most one section, however
@@ -50,8 +35,7 @@
 - An answer or an extension in the same second as a lock or a reopening counts as arriving while the
   section was locked. An extension in the second of a reopening belongs to that reopening, even if
   the section closed again at once.
-- A reopening that comes with no extension is taken to offer all the time that was owed. One with an
-  extension of 0 offers none.
+- A reopening with an extension of 0 offers no time.
 - A cutoff is listed even if the time was made up later. Its answers from after the late window are
   only counted.
 - An answer during a pause or a lockout, or an `open` for a closed section, doesn't end that state.
@@ -59,6 +43,10 @@
 - A pause and a resume, a lockout and a readmit, or any two of a section's lock, submission and
   reopening get a caution whenever they share a second. The verdict still follows the log's order.
 - An extension that's logged again in the same second is taken as a second grant, with a caution.
+- The cautions for a damaged log also choose their earliest row by exact time, but measure a silence
+  in whole seconds, after dropping each row's fraction.
+- Other capitals are found by Unicode's full case folding, so "WEISS" matches "Weiß". If two such
+  spellings both have allowances, each is its own sitting, and a third gets a caution under both.
 - A sitting with no allowances is left out and counted. A section with none is shown as
   undetermined, with no permitted rest.
 - One row that can't be understood stops the whole report, even if it's another student's.
