@@ -203,6 +203,8 @@ pub fn audit(
     result.timeline.seconds(section, :rest) <= (allowances.get(section)?.rest else 0)
   }
 
+  claim result.conflicts == conflicts.find(events, miscased_line)
+
   rest = Map.of_pairs(allowances.map((section, allowance) => (section, allowance.rest)))
   timeline = replay.rebuild(events, rest, policy.heartbeat_timeout)
   var sections = Set.of(allowances.keys())
