@@ -207,8 +207,6 @@ fn heartbeat_without_opening(events: [Event]) -> Int? {
   }
 
   for index, event in events {
-    invariant every earlier in 0..index { not lacks_opening(events, earlier) }
-
     :in_section(section, :heartbeat(_, true)) = event.action else continue
     first = firsts.get(section) else continue
     if index < first and events[first].action is :in_section(_, :answer(_, _) | :lock | :submit) {

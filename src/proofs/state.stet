@@ -130,8 +130,10 @@ pub proof fn keeps_reflecting(
       after.shows(device, section, now) == facts.is_showing(past, device, section, now, timeout)
     }
   } by {
-    // The event changes the state's answer and the log's answer in the same way.
+    // The event changes the state's answer.
     shows_after(before, after, events, index, device, section, now)
+
+    // It changes the log's answer in the same way.
     facts.showing_after_one_more(events, index, device, section, now, timeout)
   }
 }
