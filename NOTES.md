@@ -1,7 +1,10 @@
 # Notes
 
 ## Open questions for the owner
-None.
+- Should a reading in the second of a submission always replace our estimate? Today one that's
+  within 5 seconds only confirms it, and the verdict allows 5 more. So if we expect 60 seconds, the
+  reading says 55 and 65 are missing, all 65 are called unused. That keeps rule 11 for the timer as
+  we follow it, but is 10 seconds more than the student saw.
 
 ## Rules that must always hold
 1. Every second of my sitting has exactly one label, and counts toward at most one section, however
@@ -17,6 +20,10 @@ None.
 9. If the log lost the start of my pause or lockout, and kept its end, I'm warned.
 10. A complete log of an ordinary sitting gets none of the cautions for a damaged log, even with
     every row repeated.
+11. If I submitted with my timer known, what's called unused is never over 5 seconds more than that
+    timer held.
+12. Readings never change a second's label, or the verdict on a section that was locked for good.
+13. A log with no readings gives the report that it would if the program knew nothing of timers.
 
 ## Other rules that a user would notice
 - A sitting is one student's events for one exam, so a retake needs its own exam name.
@@ -34,7 +41,7 @@ None.
   it opens is short by its whole allowance.
 - An answer or an extension in the same second as a lock or a reopening counts as arriving while the
   section was locked. An extension in the second of a reopening belongs to that reopening, even if
-  the section closed again at once.
+  the section closed again at once. It's still left out of the timer at that closing.
 - A reopening with an extension of 0 offers no time.
 - A cutoff is listed even if the time was made up later. Its answers from after the late window are
   only counted.
@@ -47,6 +54,13 @@ None.
   in whole seconds, after dropping each row's fraction.
 - Other capitals are found by Unicode's full case folding, so "WEISS" matches "Weiß". If two such
   spellings both have allowances, each is its own sitting, and a third gets a caution under both.
+- A reading's `m` or `s` is in lower case, with no space before it.
+- Any reading, even one that doesn't count, is a row of its sitting. It can begin or end the
+  sitting, break a long silence or follow one, and bring its section into the report.
+- Of equal readings in one second, the earliest goes by exact time, and then by line.
+- Every open section's timer runs, whichever section the second counts toward. Any pause stops them
+  all, even beyond the permitted rest or during a lockout.
+- A reading counts before its section opens, and while it's closed if it later reopens.
 - A sitting with no allowances is left out and counted. A section with none is shown as
   undetermined, with no permitted rest.
 - One row that can't be understood stops the whole report, even if it's another student's.
