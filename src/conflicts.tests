@@ -169,6 +169,13 @@ test "only the first silence of over four hours with a section open is flagged" 
   expect find(timed([(0, :pause), (14_401, :resume), (0, lock), (14_401, answer)])).is_empty()
 }
 
+test "a reading breaks a silence or follows one, as any row does, but isn't an opening" {
+  reading = Action.in_section("essay", :timer(60))
+  expect find(timed([(0, answer), (14_400, reading), (14_400, lock)])).is_empty()
+  expect find(timed([(0, answer), (14_401, reading)])) == [:retake(2)]
+  expect conflicts_in([heartbeat_in("essay"), reading, lock]) == [:no_opening(1)]
+}
+
 test "losing a section's opening gets a caution, if it would hide any heartbeat's work" (
   parts: Parts,
 ) {

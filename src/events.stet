@@ -22,6 +22,7 @@ pub type SectionAction =
   | submit
   | reopen
   | extension(Seconds)
+  | timer(left: Seconds)
   | page(device: Text, is_healthy: Bool)
   | heartbeat(device: Text, is_healthy: Bool)
   | answer(device: Text, question: Text)
@@ -37,6 +38,6 @@ pub fn Phase.after(self, action: SectionAction) -> Phase {
     :lock | :submit => :closed
     :reopen => :open
     :open | :page(_, _) | :answer(_, _) => if self == :waiting { :open } else { self }
-    :extension(_) | :heartbeat(_, _) => self
+    :extension(_) | :timer(_) | :heartbeat(_, _) => self
   }
 }

@@ -2,7 +2,7 @@
 import csv
 import time
 import ./allowances { SittingId }
-import ./events { Action, Event, SectionAction }
+import ./events { Action, Event, Seconds, SectionAction }
 import ./facts
 import ./rows
 
@@ -24,6 +24,17 @@ fn is_healthy(row: csv.Reader) -> Bool {
   }
 }
 
+// Reads "60m" or "5s". A bare number is refused, since it could be either.
+fn parse_time_left(text: Str) -> Seconds? {
+  if text.strip_suffix("m") is some(minutes) { return rows.parse_minutes(minutes) }
+  Seconds.of(try (try text.strip_suffix("s")).to_u64())
+}
+
+fn time_left(row: csv.Reader) -> Seconds {
+  parse_time_left(rows.cell(row, "detail"))
+    else fail rows.problem(row, "detail should be the time left, like 60m or 5s")
+}
+
 // An unknown event is refused and not skipped, since it could be another word for a lockout.
 fn read_action(row: csv.Reader) -> Action {
   action: SectionAction = match rows.required(row, "event").lower_ascii() {
@@ -37,6 +48,7 @@ fn read_action(row: csv.Reader) -> Action {
     "submit" => :submit
     "reopen" => :reopen
     "extension" => :extension(rows.minutes(row, "detail"))
+    "timer" => :timer(time_left(row))
     "page" => :page(device(row), is_healthy(row))
     "heartbeat" => :heartbeat(device(row), is_healthy(row))
     "answer" => :answer(device(row), rows.required(row, "detail"))

@@ -24,6 +24,9 @@ test "each kind of event is read" {
   expect action_of("a,,submit,") == :in_section("a", :submit)
   expect action_of("a,,reopen,") == :in_section("a", :reopen)
   expect action_of("a,,extension,10") == :in_section("a", :extension(600))
+  expect action_of("a,,timer,60m") == :in_section("a", :timer(3600))
+  expect action_of("a,pc,Timer, 5s") == :in_section("a", :timer(5))
+  expect action_of("a,,timer,0s") == :in_section("a", :timer(0))
   expect action_of("a,pc,page,") == :in_section("a", :page("pc", true))
   expect action_of("a,pc,heartbeat,ok") == :in_section("a", :heartbeat("pc", true))
   expect action_of("a,pc,heartbeat,error") == :in_section("a", :heartbeat("pc", false))
@@ -50,4 +53,11 @@ test "a row that can't be understood is refused" {
   expect complaint("a,pc,heartbeat,slow") == "line 2: detail should be ok, error or empty"
   expect complaint("a,,extension,-5") == "line 2: detail should be a whole number of minutes"
   expect events_of_ann(["2026-05-04T09:00:00,ann,bio,,,pause,"]) fails rows.Problem { line: 2, .. }
+}
+
+test "a reading needs a section, and a whole number with its unit" {
+  expect complaint(",,timer,60m") == "line 2: section is empty"
+
+  detail = each("", "60", "0", "m", "s", "-5s", "+5m", "1.5m", "5 s", "5M", "1h", "5ms", "1m30s")
+  expect complaint("a,,timer,{detail}") == "line 2: detail should be the time left, like 60m or 5s"
 }

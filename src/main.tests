@@ -413,3 +413,17 @@ test "two thirds extra on an hour is 40 minutes" with scenarios {
     """
   expect_report("ann,bio,essay,60,66.67%,0\nann,bio,quiz,1,2.5%,0", log_rows, stdout)
 }
+
+test "a reading with no unit is a bad row" with scenarios {
+  log_text = """
+    time,student,exam,section,device,event,detail
+    2026-05-04T09:00:00Z,ann,bio,essay,pc,page,
+    2026-05-04T09:00:00Z,ann,bio,essay,,timer,90m
+    2026-05-04T09:30:00Z,ann,bio,essay,,timer,60
+    """
+  with_tool(() => {
+    write_file("log", log_text)
+    expect run_command("allowances log")
+      == refusal(1, "log: line 4: detail should be the time left, like 60m or 5s")
+  })
+}

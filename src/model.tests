@@ -10,6 +10,7 @@ import ./timeline { Activity, Label, Second }
 pub type Section = essay | quiz
 pub type Device = laptop | phone
 pub type Short = Int where 0 <= it <= 9
+pub type Left = Int where 0 <= it <= 40
 
 pub type Kind =
   | pause
@@ -22,13 +23,15 @@ pub type Kind =
   | submit
   | reopen
   | extension
+  | timer
   | page
   | failed_page
   | heartbeat
   | failed_heartbeat
   | answer
 
-pub data Step { wait: Short, kind: Kind, section: Section, device: Device }
+// `left` is what a reading of the timer says.
+pub data Step { wait: Short, kind: Kind, section: Section, device: Device, left: Left = 0 }
 
 fn Step.action(self) -> Action {
   device = @device.name
@@ -43,6 +46,7 @@ fn Step.action(self) -> Action {
     :submit => :submit
     :reopen => :reopen
     :extension => :extension(3)
+    :timer => :timer(@left)
     :page => :page(device, true)
     :failed_page => :page(device, false)
     :heartbeat => :heartbeat(device, true)
@@ -61,6 +65,10 @@ pub fn events_of(steps: [Step]) -> List<Event> {
   }
 
   events
+}
+
+pub fn without_readings(events: [Event]) -> List<Event> {
+  events.filter(event => event.action is not :in_section(_, :timer(_)))
 }
 
 fn is_open(past: [Event], section: Str) -> Bool {
@@ -107,7 +115,8 @@ fn activity(past: [Event], earlier: [Activity], now: Int, rest: Int, timeout: In
   var visited = List<Text>()
   for event in past {
     :in_section(name, action) = event.action else continue
-    if action is not :heartbeat(_, _) | :extension(_) and is_open(past, name) { visited.push(name) }
+    if action is :heartbeat(_, _) | :extension(_) | :timer(_) { continue }
+    if is_open(past, name) { visited.push(name) }
   }
 
   if visited.is_empty() {
@@ -235,7 +244,7 @@ pub fn Sitting.verdict(self) -> Verdict {
 
   closures = @closures().reversed()
   if closures.is_empty() or closures[0].reopened_at is not none {
-    has_opened = @log.any(entry => entry.action is not :heartbeat(_, _) | :extension(_))
+    has_opened = @log.any(entry => entry.action is not :heartbeat(_, _) | :extension(_) | :timer(_))
     return if has_opened { :unfinished(missing) } else { :not_opened }
   }
 

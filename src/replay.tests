@@ -61,9 +61,23 @@ test "a section's pauses share its permitted rest" {
   expect timeline.total("essay", :unavailable(:long_pause)) == 15
 }
 
+fn activities(timeline: Timeline) -> List<Activity> {
+  timeline.spans.flat_map(span => List.filled(span.end - span.start, span.activity))
+}
+
 test "every second has the model's label" (steps: List<Step>, rest: Short, timeout: Short) {
   events = model.events_of(steps)
   timeline = rebuild(events, Map.of_pairs([("essay", rest), ("quiz", rest)]), timeout)
-  expect timeline.spans.flat_map(span => List.filled(span.end - span.start, span.activity))
-    == model.seconds_of(events, rest, timeout)
+  expect activities(timeline) == model.seconds_of(events, rest, timeout)
+}
+
+test "readings change no second's label" (steps: List<Step>, rest: Short, timeout: Short) {
+  events = model.events_of(steps)
+  rests = Map<Text, Seconds>.of_pairs([("essay", rest), ("quiz", rest)])
+  read = rebuild(events, rests, timeout)
+  unread = rebuild(model.without_readings(events), rests, timeout)
+  if unread.spans.is_empty() { return }
+
+  // Like any row, a reading can make the sitting longer.
+  expect activities(read)[unread.start - read.start..unread.end - read.start] == activities(unread)
 }

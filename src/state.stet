@@ -54,7 +54,7 @@ pub fn State.apply(edit self, event: Event) {
 
 fn State.update_section(edit self, section: Str, action: SectionAction) {
   // These don't show that the student has turned to the section.
-  if action is :heartbeat(_, _) | :extension(_) { return }
+  if action is :heartbeat(_, _) | :extension(_) | :timer(_) { return }
 
   phase = @phase(section).after(action)
   @open_sections.retain(name => name != section)

@@ -53,3 +53,10 @@ test "a late answer doesn't take its device away from the next section" {
   state = after([:in_section("essay", :lock), page("quiz", "laptop"), late])
   expect state.label(0, "quiz", true) == :working
 }
+
+test "a reading opens nothing, and doesn't turn the student to its section" {
+  reading = Action.in_section("essay", :timer(60))
+  expect after([reading]).phase("essay") == :waiting
+  expect after([page("essay", "laptop"), page("quiz", "phone"), reading]).current_section(0)
+    == "quiz"
+}
