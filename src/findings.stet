@@ -8,6 +8,7 @@ import ./facts
 import ./history { History }
 import ./replay
 import ./timeline { Timeline }
+import ./timer { Reading, Timer }
 
 // `late_window` is how long after a cutoff an answer counts as just after it.
 pub data Policy { heartbeat_timeout: Seconds, late_window: Seconds }
@@ -25,6 +26,7 @@ pub data Finding {
   section: Text,
   allowance: Allowance?,
   verdict: Verdict,
+  readings: List<Reading> = [],
   cutoffs: List<Cutoff> = [],
   extensions: List<Extension> = [],
 }
@@ -164,6 +166,8 @@ fn examine(
   finding.extensions = extensions.find(section, events, history)
   allowed = allowance?.allowed() else return finding
 
+  timer = Timer(events, section, allowed)
+  finding.readings = timer.readings_until(history.final_closure())
   answers = cutoffs.answers_to(section, events)
   finding.cutoffs =
     cutoffs.find(section, allowed, history.closures, answers, timeline, policy.late_window)

@@ -167,6 +167,19 @@ test "a reopening on an extension of nothing offers nothing" {
     == :reopened_briefly(29, 0)
 }
 
+test "readings count until the second in which the section closed for good" {
+  finding = essay([
+    (60, :lock),
+    (65, :timer(30)),
+    (70, :reopen),
+    (80, :submit),
+    (80, :timer(20)),
+    (81, :timer(0)),
+  ])
+
+  expect finding.readings.map(reading => reading.at) == [65, 80]
+}
+
 test "shortfalls and cutoffs match the model's seconds" (
   steps: List<Step>,
   extra: Short,
@@ -214,6 +227,7 @@ fn expect_findings_of_model(steps: [Step], extra: Short, rest: Short, window: Sh
       section,
       allowance,
       verdict: sitting.verdict(),
+      readings: sitting.readings(),
       cutoffs: sitting.cutoffs(window),
       extensions: sitting.extensions(),
     }
@@ -223,7 +237,7 @@ fn expect_findings_of_model(steps: [Step], extra: Short, rest: Short, window: Sh
   expect audit(allowances, events, policy).findings == expected
 }
 
-test "verdicts, late answers and extensions match the model's" (
+test "verdicts, readings, late answers and extensions match the model's" (
   steps: List<Step>,
   extra: Short,
   rest: Short,

@@ -201,12 +201,18 @@ test "damaged input is reported on or refused" (in_log: Bool, position: u16, new
   expect report.write(granted, sittings, request).contains("Sections: ")
 }
 
-// Runs the tool on these rows, each under its header, and trusts every signal for 90 minutes.
-fn expect_report(allowance_rows: Str, log_rows: Str, stdout: Str, options: Str = "") {
+// Runs the tool on these rows, each under its header, and trusts every signal for `timeout`.
+fn expect_report(
+  allowance_rows: Str,
+  log_rows: Str,
+  stdout: Str,
+  options: Str = "",
+  timeout: Int = 5400,
+) {
   with_tool(() => {
     write_file("allowances", "{allowances_csv.lines()[0]}\n{allowance_rows}\n")
     write_file("log", "{log_csv.lines()[0]}\n{log_rows}\n")
-    expect run_command("allowances log --heartbeat-timeout 5400 {options}".trim())
+    expect run_command("allowances log --heartbeat-timeout {timeout} {options}".trim())
       == CommandResult { stdout }
   })
 }
@@ -426,4 +432,39 @@ test "a reading with no unit is a bad row" with scenarios {
     expect run_command("allowances log")
       == refusal(1, "log: line 4: detail should be the time left, like 60m or 5s")
   })
+}
+
+test "the first reading is given, and then each run of readings that were off" with scenarios {
+  log_rows = """
+    2026-05-04T09:00:00Z,ann,bio,essay,pc,page,
+    2026-05-04T09:00:00Z,ann,bio,essay,,timer,85m
+    2026-05-04T09:20:00Z,ann,bio,,,pause,
+    2026-05-04T09:25:00Z,ann,bio,essay,,timer,60m
+    2026-05-04T09:30:00Z,ann,bio,,,resume,
+    2026-05-04T09:30:00Z,ann,bio,essay,,timer,55m
+    2026-05-04T09:40:00Z,ann,bio,essay,,timer,45m
+    2026-05-04T09:50:00Z,ann,bio,essay,,timer,2094s
+    2026-05-04T10:00:00Z,ann,bio,essay,,timer,27m
+    2026-05-04T10:27:00Z,ann,bio,essay,,lock,
+    """
+  stdout = """
+    ann, bio: 2026-05-04 09:00:00 to 2026-05-04 10:27:00
+
+      essay: SHORT by 13m 00s
+        Allowed      90m 00s  60m 00s standard + 30m 00s extra
+        Working      77m 00s
+        Rest         10m 00s  of 10m 00s permitted
+        Unavailable   0m 00s
+        Timer first read 85m 00s at 2026-05-04 09:00:00 (line 3), 5m 00s less than expected.
+          It lost 10m 00s by 2026-05-04 09:30:00 (line 7).
+          It lost 0m 06s by 2026-05-04 09:50:00 (line 9).
+          It gained 2m 06s by 2026-05-04 10:00:00 (line 10).
+        Cut off at 2026-05-04 10:27:00 (line 11) with 13m 00s owed.
+          Never reopened.
+
+    Sections: 1 short, 0 given, 0 submitted early, 0 undetermined.
+    Times are UTC. A device counts as offline 7200s after its last signal.
+
+    """
+  expect_report("ann,bio,essay,60,50%,10", log_rows, stdout, timeout: 7200)
 }

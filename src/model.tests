@@ -6,6 +6,7 @@ import ./extensions { Extension, Outcome }
 import ./findings { Verdict }
 import ./history { Closure }
 import ./timeline { Activity, Label, Second }
+import ./timer { Reading }
 
 pub type Section = essay | quiz
 pub type Device = laptop | phone
@@ -157,6 +158,7 @@ pub data Sitting {
   log: List<Entry>,
   start: Int,
   seconds: List<Activity>,
+  is_timer_running: List<Bool>,
 }
 
 pub data Entry { at: Second, line: Int, action: SectionAction }
@@ -167,7 +169,14 @@ pub fn Sitting.new(events: [Event], seconds: [Activity], section: Str, allowed: 
     if name == section { Entry { at: event.at, line: event.line, action } } else { none }
   })
 
-  Sitting { section, allowed, log, start: events.first()?.at else 0, seconds }
+  start = events.first()?.at else 0
+  is_timer_running = List.filled_by(seconds.size, offset => {
+    past = events.filter(event => event.at <= start + offset)
+    last_break = past.last_where(event => event.action is :pause | :resume)
+    is_open(past, section) and last_break?.action != :pause
+  })
+
+  Sitting { section, allowed, log, start, seconds, is_timer_running }
 }
 
 fn Sitting.owed_at(self, now: Int) -> Int {
@@ -193,6 +202,41 @@ fn Sitting.closures(self) -> List<Closure> {
 
   closures
 }
+
+fn Sitting.extended_in(self, now: Int) -> Int {
+  @log.sum(entry => if entry.at == now and entry.action is :extension(length) { length } else { 0 })
+}
+
+// Returns the reading that counts in this second.
+fn Sitting.reading_in(self, now: Int) -> Reading? {
+  if @closures().any(closure => closure.reopened_at is none and closure.at < now) { return none }
+  candidates = @log.filter_map(entry => {
+    :timer(left) = entry.action else return none
+    if entry.at == now { Reading { at: entry.at, line: entry.line, left } } else { none }
+  })
+
+  candidates.sorted_by(reading => (reading.left, reading.line)).first()
+}
+
+// Ticks through every second up to `last`. Returns the timer's value then, and its readings so far.
+fn Sitting.timer_in(self, last: Int) -> (Int, List<Reading>) {
+  var value = @allowed, readings = List<Reading>()
+  for now in @start..=last {
+    if now > @start and @is_timer_running[now - 1 - @start] and value > 0 { value -= 1 }
+    value += @extended_in(now)
+    reading = @reading_in(now) else continue
+    if value - 5 <= reading.left <= value + 5 {
+      readings.push(reading)
+    } else {
+      readings.push(Reading { ..reading, gain: reading.left - value })
+      value = reading.left
+    }
+  }
+
+  (value, readings)
+}
+
+pub fn Sitting.readings(self) -> List<Reading> { @timer_in(@start + @seconds.size).1 }
 
 // Returns the seconds, up to `last`, in which something counts as arriving while it was closed.
 fn closed_seconds(closure: Closure, last: Int) -> List<Int> {

@@ -10,6 +10,7 @@ import ./facts
 import ./findings { Audit, Finding, Policy, Verdict }
 import ./log { Sittings }
 import ./timeline { Cause, Label, Second, Timeline }
+import ./timer { Reading }
 
 pub data Request { policy: Policy, student: Text?, shows_timeline: Bool }
 
@@ -78,6 +79,21 @@ fn totals_table(finding: Finding, timeline: Timeline) -> Text {
 
 fn evidence(at: Second, line: Int) -> Text { "{clock(at)} (line {line})" }
 
+fn gain_text(gain: Int) -> Text {
+  if gain == 0 { return "as expected" }
+  "{length(gain.abs())} {if gain < 0 { "less" } else { "more" }} than expected"
+}
+
+fn add_readings(edit out: Text, readings: [Reading]) {
+  first = readings.first() else return
+  shown = "{length(first.left)} at {evidence(first.at, first.line)}"
+  add_line(edit out, "    Timer first read {shown}, {gain_text(first.gain)}.")
+  for drift in timer.drifts(readings[1..]) {
+    change = "{if drift.gain < 0 { "lost" } else { "gained" }} {length(drift.gain.abs())}"
+    add_line(edit out, "      It {change} by {evidence(drift.last.at, drift.last.line)}.")
+  }
+}
+
 fn add_cutoff(edit out: Text, cutoff: Cutoff) {
   lock = cutoff.lock
   add_line(
@@ -118,6 +134,7 @@ fn add_finding(edit out: Text, finding: Finding, timeline: Timeline) {
     add_line(edit out, "    {line.trim_end()}")
   }
 
+  add_readings(edit out, finding.readings)
   for cutoff in finding.cutoffs { add_cutoff(edit out, cutoff) }
   for extension in finding.extensions { add_extension(edit out, extension) }
 }

@@ -1,0 +1,82 @@
+// Follows the platform's timer for one section, and compares each reading with what's expected.
+import ./events { Event, Phase, Seconds }
+import ./history { Closure }
+import ./timeline { Second }
+
+// A difference of up to this many seconds is put down to the platform's delays.
+pub const tolerance = 5
+
+// `gain` is how much more it showed than was expected, and is 0 if it only confirmed that.
+pub data Reading { at: Second, line: Int, left: Seconds, gain: Int = 0 }
+
+// An unbroken run of readings that were off in the same direction, and the sum of their gains.
+pub data Drift { gain: Int, last: Reading }
+
+pub type Timer {
+  left: Int,
+  phase: Phase = :waiting,
+  is_paused: Bool = false,
+  // The current second's extensions and lowest reading, which only take effect once it's settled.
+  extended: Int = 0,
+  lowest: Reading? = none,
+  readings: List<Reading> = [],
+}
+
+// The events are a whole sitting's, in time order.
+pub fn Timer.new(events: [Event], section: Str, allowed: Int) -> Timer {
+  var timer = Timer { left: allowed }
+  for index, event in events {
+    timer.record(event, section)
+    next = events.get(index + 1)?.at
+    if next == event.at { continue }
+
+    timer.settle()
+    if next is some(until) { timer.run(until - event.at) }
+  }
+
+  timer
+}
+
+fn Timer.record(edit self, event: Event, section: Str) {
+  match event.action {
+    :pause => @is_paused = true
+    :resume => @is_paused = false
+    :in_section(name, action) if name == section => {
+      @phase = @phase.after(action)
+      if action is :extension(length) { @extended += length }
+      if action is :timer(left) and not (@lowest is some(lowest) and lowest.left <= left) {
+        @lowest = Reading { at: event.at, line: event.line, left }
+      }
+    }
+    else => {}
+  }
+}
+
+// Applies a second's extensions and then its reading, in whatever order the log had them.
+fn Timer.settle(edit self) {
+  @left += @extended
+  if @lowest.take() is some(reading) {
+    gain = if (reading.left - @left).abs() > tolerance { reading.left - @left } else { 0 }
+    @left += gain
+    @readings.push(Reading { ..reading, gain })
+  }
+
+  @extended = 0
+}
+
+fn Timer.run(edit self, seconds: Int) {
+  if @phase == :open and not @is_paused { @left = max(@left - seconds, 0) }
+}
+
+// Returns the readings that count. None does after the second in which the section closed for good.
+pub fn Timer.readings_until(self, final_closure: Closure?) -> List<Reading> {
+  closure = final_closure else return @readings
+  @readings.filter(reading => reading.at <= closure.at)
+}
+
+pub fn drifts(readings: [Reading]) -> List<Drift> {
+  readings
+    .chunks_by(reading => reading.gain.sign())
+    .filter(run => run[0].gain != 0)
+    .map(run => Drift { gain: run.sum(reading => reading.gain), last: run[run.size - 1] })
+}
