@@ -16,7 +16,7 @@ pub data Policy { heartbeat_timeout: Seconds, late_window: Seconds }
 pub type Verdict =
   | given
   | short(Int)
-  | reopened_briefly(shortfall: Int, unused: Int)
+  | short_and_submitted(shortfall: Int, unused: Int)
   | submitted(unused: Int)
   | unfinished(missing: Int)  // The log ends with the section open.
   | not_opened
@@ -48,7 +48,7 @@ spec fn Finding.has_fair_verdict(self, events: [Event], timeline: Timeline) -> B
     :no_allowance => @allowance is none
     :given => @allowance is not none and missing <= 0
     :short(shortfall) => is_cut_short and shortfall == missing
-    :reopened_briefly(shortfall, unused) =>
+    :short_and_submitted(shortfall, unused) =>
       not is_cut_short and shortfall > 0 and unused >= 0 and shortfall + unused == missing
     :submitted(seconds) | :unfinished(seconds) =>
       not is_cut_short and missing > 0 and seconds == missing
@@ -127,7 +127,7 @@ fn judge(allowed: Int, working: Int, history: History, offered: Int) -> Verdict 
   }
 
   // The office is never asked to make up more than is missing.
-  claim if result is :short(shortfall) | :reopened_briefly(shortfall, _) {
+  claim if result is :short(shortfall) | :short_and_submitted(shortfall, _) {
     0 < shortfall <= allowed - working
   }
 
@@ -142,7 +142,7 @@ fn judge(allowed: Int, working: Int, history: History, offered: Int) -> Verdict 
     :locked => :short(missing)
     :submitted if offered < allowed => {
       unused = max(offered - working, 0)
-      :reopened_briefly(missing - unused, unused)
+      :short_and_submitted(missing - unused, unused)
     }
     :submitted => :submitted(missing)
   }

@@ -126,9 +126,9 @@ test "each extension is told apart by when it was granted" {
 
 test "submitting doesn't waive the time that a brief reopening never offered" {
   brief: List<(Second, SectionAction)> = [(60, :lock), (70, :reopen), (70, :extension(10))]
-  expect essay(brief + [(78, :submit)]).verdict == :reopened_briefly(20, 2)
-  expect essay(brief + [(85, :submit)]).verdict == :reopened_briefly(15, 0)
-  expect essay(brief + [(78, :submit), (79, :extension(20))]).verdict == :reopened_briefly(20, 2)
+  expect essay(brief + [(78, :submit)]).verdict == :short_and_submitted(20, 2)
+  expect essay(brief + [(85, :submit)]).verdict == :short_and_submitted(15, 0)
+  expect essay(brief + [(78, :submit), (79, :extension(20))]).verdict == :short_and_submitted(20, 2)
   expect essay(brief + [(75, :extension(20)), (78, :submit)]).verdict == :submitted(22)
   expect essay([(60, :lock), (70, :reopen), (78, :submit)]).verdict == :submitted(22)
 }
@@ -142,7 +142,7 @@ test "a second brief reopening doesn't waive it either, unless one of them had n
   ]
   unlimited: List<(Second, SectionAction)> = [(60, :lock), (70, :reopen), (78, :submit)]
   again: List<(Second, SectionAction)> = [(80, :extension(5)), (80, :reopen), (83, :submit)]
-  expect essay(brief + again).verdict == :reopened_briefly(15, 4)
+  expect essay(brief + again).verdict == :short_and_submitted(15, 4)
   expect essay(brief + [(80, :extension(20)), (80, :reopen), (83, :submit)]).verdict
     == :submitted(19)
   expect essay(brief + [(80, :reopen), (83, :submit)]).verdict == :submitted(19)
@@ -156,15 +156,15 @@ test "a submission in the second of the reopening doesn't waive it" {
     (70, :reopen),
     (70, :submit),
   ]
-  expect essay(instant).verdict == :reopened_briefly(20, 10)
+  expect essay(instant).verdict == :short_and_submitted(20, 10)
   expect essay(instant).extensions[0].outcome == :reopened
   expect essay(instant + [(80, :extension(5)), (80, :reopen), (83, :submit)]).verdict
-    == :reopened_briefly(15, 12)
+    == :short_and_submitted(15, 12)
 }
 
 test "a reopening on an extension of nothing offers nothing" {
   expect essay([(60, :lock), (70, :extension(0)), (70, :reopen), (71, :submit)]).verdict
-    == :reopened_briefly(29, 0)
+    == :short_and_submitted(29, 0)
 }
 
 test "readings count until the second in which the section closed for good" {
@@ -295,7 +295,7 @@ test "the time that no proctor offered stays short, however soon the student sub
   offered = offers.sum(offer => Int(offer.length))
   used = offers.sum(offer => Int(min(offer.uses, offer.length)))
   finding = essay(log)
-  expect finding.verdict == :reopened_briefly(30 - offered, offered - used)
+  expect finding.verdict == :short_and_submitted(30 - offered, offered - used)
   expect finding.extensions.all(extension => extension.outcome == :reopened)
 }
 

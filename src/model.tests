@@ -307,7 +307,7 @@ pub fn Sitting.verdict(self) -> Verdict {
     extended = counted.sum(extension => Int(extension.length))
     never_offered = min(@owed_at(closure.at) - extended, missing)
     if never_offered <= 0 { break }
-    return :reopened_briefly(never_offered, missing - never_offered)
+    return :short_and_submitted(never_offered, missing - never_offered)
   }
 
   :submitted(missing)

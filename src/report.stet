@@ -43,7 +43,7 @@ fn verdict_text(verdict: Verdict) -> Text {
   match verdict {
     :given => "the time was given"
     :short(shortfall) => "SHORT by {length(shortfall)}"
-    :reopened_briefly(shortfall, unused) => {
+    :short_and_submitted(shortfall, unused) => {
       "SHORT by {length(shortfall)}, and submitted with a further {length(unused)} unused"
     }
     :submitted(unused) => "submitted with {length(unused)} unused"
@@ -204,7 +204,7 @@ fn summary(verdicts: [Verdict]) -> Text {
   var short = 0, given = 0, submitted = 0, undetermined = 0
   for verdict in verdicts {
     match verdict {
-      :short(_) | :reopened_briefly(_, _) => short += 1
+      :short(_) | :short_and_submitted(_, _) => short += 1
       :given => given += 1
       :submitted(_) => submitted += 1
       :unfinished(_) | :not_opened | :no_allowance => undetermined += 1
