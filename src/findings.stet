@@ -8,7 +8,7 @@ import ./facts
 import ./history { History }
 import ./replay
 import ./timeline { Timeline }
-import ./timer { Reading, Timer }
+import ./timer { Reading, Timer, tolerance }
 
 // `late_window` is how long after a cutoff an answer counts as just after it.
 pub data Policy { heartbeat_timeout: Seconds, late_window: Seconds }
@@ -101,8 +101,8 @@ spec fn Finding.has_exact_extensions(self, events: [Event]) -> Bool {
   }
 }
 
-// Returns how much of the allowance a student who submitted could have had. The log doesn't show
-// the timer, so that's taken to be all of it, unless each reopening since the last cutoff came with
+// Returns how much of the allowance a student who submitted could have had, if the log doesn't show
+// the timer. That's taken to be all of it, unless each reopening since the last cutoff came with
 // an extension, and together those were shorter than the time owed.
 fn offered_time(allowed: Int, history: History, last_cutoff: Cutoff?, granted: [Extension]) -> Int {
   cutoff = last_cutoff else return allowed
@@ -120,7 +120,7 @@ fn offered_time(allowed: Int, history: History, last_cutoff: Cutoff?, granted: [
   if extended < cutoff.owed { allowed - cutoff.owed + Int(extended) } else { allowed }
 }
 
-fn judge(allowed: Int, working: Int, history: History, offered: Int) -> Verdict {
+fn judge(allowed: Int, working: Int, history: History, timer: Timer, offered: Int) -> Verdict {
   claim (result == :given) == (working >= allowed)
   claim if working < allowed and history.final_closure()?.ending == :locked {
     result is :short(shortfall) and working + shortfall == allowed
@@ -140,6 +140,13 @@ fn judge(allowed: Int, working: Int, history: History, offered: Int) -> Verdict 
 
   match closure.ending {
     :locked => :short(missing)
+    :submitted if timer.left_at(closure) is some(left) => {
+      if missing - left > tolerance {
+        :short_and_submitted(missing - left, left)
+      } else {
+        :submitted(missing)
+      }
+    }
     :submitted if offered < allowed => {
       unused = max(offered - working, 0)
       :short_and_submitted(missing - unused, unused)
@@ -172,7 +179,7 @@ fn examine(
   finding.cutoffs =
     cutoffs.find(section, allowed, history.closures, answers, timeline, policy.late_window)
   offered = offered_time(allowed, history, finding.cutoffs.last(), finding.extensions)
-  finding.verdict = judge(allowed, timeline.total(section, :working), history, offered)
+  finding.verdict = judge(allowed, timeline.total(section, :working), history, timer, offered)
   finding
 }
 

@@ -1,5 +1,5 @@
 import ./events { Action, SectionAction }
-import ./model { Kind, Short, Sitting, Step }
+import ./model { Kind, Left, Short, Sitting, Step }
 import ./timeline { Activity, Second }
 
 // Audits an essay that allows 90 seconds. The student's one page load, at second 0, is trusted
@@ -167,6 +167,33 @@ test "a reopening on an extension of nothing offers nothing" {
     == :short_and_submitted(29, 0)
 }
 
+test "a submission is short if over 5 seconds more is missing than the timer held" {
+  expect essay([(0, :timer(60)), (55, :submit)]).verdict == :short_and_submitted(30, 5)
+  expect essay([(0, :timer(60)), (65, :submit)]).verdict == :short_and_submitted(25, 0)
+  expect essay([(0, :timer(84)), (55, :submit)]).verdict == :short_and_submitted(6, 29)
+  expect essay([(0, :timer(60)), (1, :timer(84)), (55, :submit)]).verdict == :submitted(35)
+  expect essay([(0, :timer(500)), (55, :submit)]).verdict == :submitted(35)
+  expect essay([(0, :timer(60)), (90, :submit)]).verdict == :given
+}
+
+test "the timer is known from the second of its first reading" {
+  expect essay([(55, :submit), (55, :timer(5))]).verdict == :short_and_submitted(30, 5)
+  expect essay([(55, :submit), (56, :timer(5))]).verdict == :submitted(35)
+}
+
+test "an extension in the second of a submission isn't on the timer then" {
+  extended: List<(Second, SectionAction)> = [(0, :timer(60)), (55, :extension(30)), (55, :submit)]
+  expect essay(extended).verdict == :short_and_submitted(30, 5)
+  expect essay(extended + [(55, :timer(20))]).verdict == :short_and_submitted(35, 0)
+}
+
+test "a known timer replaces the guess about a reopening, either way" {
+  brief: List<(Second, SectionAction)> = [(60, :lock), (70, :reopen), (70, :extension(10))]
+  expect essay(brief + [(70, :timer(30)), (78, :submit)]).verdict == :submitted(22)
+  expect essay([(60, :lock), (70, :reopen), (70, :timer(10)), (78, :submit)]).verdict
+    == :short_and_submitted(20, 2)
+}
+
 test "readings count until the second in which the section closed for good" {
   finding = essay([
     (60, :lock),
@@ -244,6 +271,9 @@ test "verdicts, readings, late answers and extensions match the model's" (
   window: Short,
 ) {
   expect_findings_of_model(steps, extra, rest, window)
+
+  // Most drawn logs have a reading, which would leave the guess about reopenings untried.
+  expect_findings_of_model(steps.filter(step => step.kind != :timer), extra, rest, window)
 }
 
 // Drawn logs seldom put a lock, an extension, a reopening and a submission in just the right order.
@@ -257,6 +287,23 @@ test "every four events around a lock, with and without ties, match the model" {
       for fourth in choices {
         steps = [essay_step(0, :page), first, second, third, fourth]
         expect_findings_of_model(steps, extra: 1, rest: 0, window: 2)
+      }
+    }
+  }
+}
+
+// The essay allows 14 seconds, so one reading is far too low and the other sometimes confirms.
+test "every four events around a reading, with and without ties, match the model" {
+  set_time_limit(120s)
+  kinds: List<Kind> = [:lock, :submit, :reopen, :extension]
+  at_once = kinds.map(kind => essay_step(0, kind)) + [essay_reading(2), essay_reading(7)]
+  choices = at_once + at_once.map(step => Step { ..step, wait: 2 })
+  first = each(choices)
+  for second in choices {
+    for third in choices {
+      for fourth in choices {
+        steps = [essay_step(0, :page), first, second, third, fourth]
+        expect_findings_of_model(steps, extra: 9, rest: 0, window: 2)
       }
     }
   }
@@ -299,8 +346,19 @@ test "the time that no proctor offered stays short, however soon the student sub
   expect finding.extensions.all(extension => extension.outcome == :reopened)
 }
 
+test "readings never change the verdict on a section that was locked for good" (
+  before: List<Step>,
+  after: List<Step>,
+) {
+  // The reopening makes sure that it's the lock that closes the section.
+  closing = [essay_step(1, :reopen), essay_step(1, :lock)]
+  events = model.events_of(before + closing + after.filter(step => step.kind != :reopen))
+  expect audit_essay(events).findings[0].verdict
+    == audit_essay(model.without_readings(events)).findings[0].verdict
+}
+
 // The events that change a sitting until another one changes it back.
-type Change = pause | resume | lockout | readmit | lock | submit | reopen | extension
+type Change = pause | resume | lockout | readmit | lock | submit | reopen | extension | timer
 type Changes = List<(Change, Bool)> where it.size <= 20
 
 // The essay's page, and then each change, a second later if its Bool is true. Then comes a lock.
@@ -354,3 +412,5 @@ test "joining overlapping exports changes no verdict without a caution" (
 fn essay_step(wait: Short, kind: Kind) -> Step {
   Step { wait, kind, section: :essay, device: :laptop }
 }
+
+fn essay_reading(left: Left) -> Step { Step { ..essay_step(0, :timer), left } }

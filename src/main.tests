@@ -468,3 +468,148 @@ test "the first reading is given, and then each run of readings that were off" w
     """
   expect_report("ann,bio,essay,60,50%,10", log_rows, stdout, timeout: 7200)
 }
+
+test "a submission just before a timer that ends too soon is short" with scenarios {
+  log_rows = """
+    2026-05-04T09:00:00Z,ann,bio,essay,pc,page,
+    2026-05-04T09:00:00Z,ann,bio,essay,,timer,60m
+    2026-05-04T09:59:55Z,ann,bio,essay,,submit,
+    2026-05-04T10:00:00Z,ann,bio,essay,,timer,0s
+    """
+  stdout = """
+    ann, bio: 2026-05-04 09:00:00 to 2026-05-04 10:00:00
+
+      essay: SHORT by 30m 00s, and submitted with a further 0m 05s unused
+        Allowed      90m 00s  60m 00s standard + 30m 00s extra
+        Working      59m 55s
+        Rest          0m 00s  of 10m 00s permitted
+        Unavailable   0m 00s
+        Timer first read 60m 00s at 2026-05-04 09:00:00 (line 3), 30m 00s less than expected.
+
+    Sections: 1 short, 0 given, 0 submitted early, 0 undetermined.
+    Times are UTC. A device counts as offline 7200s after its last signal.
+
+    """
+  expect_report("ann,bio,essay,60,50%,10", log_rows, stdout, timeout: 7200)
+}
+
+test "the timer runs through a lockout, and a few seconds' difference is no shortfall"
+    with scenarios {
+  log_rows = """
+    2026-05-04T09:00:00Z,ann,bio,essay,pc,page,
+    2026-05-04T09:00:00Z,ann,bio,essay,,timer,90m
+    2026-05-04T09:30:00Z,ann,bio,,,lockout,
+    2026-05-04T09:50:00Z,ann,bio,,,readmit,
+    2026-05-04T10:00:00Z,ann,bio,essay,,timer,1795s
+    2026-05-04T10:29:00Z,ann,bio,essay,,submit,
+    2026-05-04T09:00:00Z,bob,bio,essay,,open,
+    2026-05-04T09:00:05Z,bob,bio,essay,pc,page,
+    2026-05-04T09:00:05Z,bob,bio,essay,,timer,5397s
+    2026-05-04T10:00:00Z,bob,bio,essay,,submit,
+    """
+  stdout = """
+    ann, bio: 2026-05-04 09:00:00 to 2026-05-04 10:29:00
+
+      essay: SHORT by 20m 00s, and submitted with a further 1m 00s unused
+        Allowed      90m 00s  60m 00s standard + 30m 00s extra
+        Working      69m 00s
+        Rest          0m 00s  of 10m 00s permitted
+        Unavailable  20m 00s  lockout 20m 00s
+        Timer first read 90m 00s at 2026-05-04 09:00:00 (line 3), as expected.
+
+    bob, bio: 2026-05-04 09:00:00 to 2026-05-04 10:00:00
+
+      essay: submitted with 30m 05s unused
+        Allowed      90m 00s  60m 00s standard + 30m 00s extra
+        Working      59m 55s
+        Rest          0m 00s  of 10m 00s permitted
+        Unavailable   0m 05s  offline 0m 05s
+        Timer first read 89m 57s at 2026-05-04 09:00:05 (line 10), as expected.
+
+    Sections: 1 short, 0 given, 1 submitted early, 0 undetermined.
+    Times are UTC. A device counts as offline 7200s after its last signal.
+
+    """
+  expect_report("ann,bio,essay,60,50%,10\nbob,bio,essay,60,50%,10", log_rows, stdout, timeout: 7200)
+}
+
+test "a reading counts before its section opens, and in the second of its submission"
+    with scenarios {
+  log_rows = """
+    2026-05-04T08:55:00Z,ann,bio,essay,,timer,100m
+    2026-05-04T09:00:00Z,ann,bio,essay,pc,page,
+    2026-05-04T09:40:00Z,ann,bio,essay,,timer,75m
+    2026-05-04T09:40:00Z,ann,bio,essay,,timer,70m
+    2026-05-04T09:40:00Z,ann,bio,essay,,extension,10
+    2026-05-04T10:00:00Z,ann,bio,essay,,submit,
+    2026-05-04T09:00:00Z,bob,bio,essay,pc,page,
+    2026-05-04T10:00:00Z,bob,bio,essay,,submit,
+    2026-05-04T10:00:00Z,bob,bio,essay,,timer,12m
+    """
+  stdout = """
+    ann, bio: 2026-05-04 08:55:00 to 2026-05-04 10:00:00
+
+      essay: submitted with 30m 00s unused
+        Allowed      90m 00s  60m 00s standard + 30m 00s extra
+        Working      60m 00s
+        Rest          0m 00s  of 10m 00s permitted
+        Unavailable   0m 00s
+        Timer first read 100m 00s at 2026-05-04 08:55:00 (line 2), 10m 00s more than expected.
+        Extension of 10m 00s at 2026-05-04 09:40:00 (line 6).
+          It came before the section closed.
+
+    bob, bio: 2026-05-04 09:00:00 to 2026-05-04 10:00:00
+
+      essay: SHORT by 18m 00s, and submitted with a further 12m 00s unused
+        Allowed      90m 00s  60m 00s standard + 30m 00s extra
+        Working      60m 00s
+        Rest          0m 00s  of 10m 00s permitted
+        Unavailable   0m 00s
+        Timer first read 12m 00s at 2026-05-04 10:00:00 (line 10), 18m 00s less than expected.
+
+    Sections: 1 short, 0 given, 1 submitted early, 0 undetermined.
+    Times are UTC. A device counts as offline 7200s after its last signal.
+
+    """
+  expect_report("ann,bio,essay,60,50%,10\nbob,bio,essay,60,50%,10", log_rows, stdout, timeout: 7200)
+}
+
+test "the timer stops at zero, and a reading opens nothing and needs an allowance" with scenarios {
+  log_rows = """
+    2026-05-04T09:00:00Z,ann,bio,essay,pc,page,
+    2026-05-04T09:00:00Z,ann,bio,essay,,timer,60m
+    2026-05-04T10:02:00Z,ann,bio,essay,,extension,10
+    2026-05-04T10:03:00Z,ann,bio,essay,,submit,
+    2026-05-04T10:04:00Z,ann,bio,quiz,pc,timer,15m
+    2026-05-04T10:05:00Z,ann,bio,oral,,timer,5m
+    """
+  stdout = """
+    ann, bio: 2026-05-04 09:00:00 to 2026-05-04 10:05:00
+
+      essay: SHORT by 18m 00s, and submitted with a further 9m 00s unused
+        Allowed      90m 00s  60m 00s standard + 30m 00s extra
+        Working      63m 00s
+        Rest          0m 00s  of 10m 00s permitted
+        Unavailable   0m 00s
+        Timer first read 60m 00s at 2026-05-04 09:00:00 (line 3), 30m 00s less than expected.
+        Extension of 10m 00s at 2026-05-04 10:02:00 (line 4).
+          It came before the section closed.
+
+      quiz: UNDETERMINED, as the log doesn't show it opening
+        Allowed      15m 00s  10m 00s standard + 5m 00s extra
+        Working       0m 00s
+        Rest          0m 00s  of 0m 00s permitted
+        Unavailable   0m 00s
+        Timer first read 15m 00s at 2026-05-04 10:04:00 (line 6), as expected.
+
+      oral: UNDETERMINED, as it has no allowance
+        Working      0m 00s
+        Rest         0m 00s
+        Unavailable  0m 00s
+
+    Sections: 1 short, 0 given, 0 submitted early, 2 undetermined.
+    Times are UTC. A device counts as offline 7200s after its last signal.
+
+    """
+  expect_report("ann,bio,essay,60,50%,10\nann,bio,quiz,10,50%,0", log_rows, stdout, timeout: 7200)
+}

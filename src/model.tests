@@ -238,6 +238,11 @@ fn Sitting.timer_in(self, last: Int) -> (Int, List<Reading>) {
 
 pub fn Sitting.readings(self) -> List<Reading> { @timer_in(@start + @seconds.size).1 }
 
+fn Sitting.timer_at(self, closure: Closure) -> Int? {
+  (value, readings) = @timer_in(closure.at)
+  if readings.is_empty() { none } else { max(value - @extended_in(closure.at), 0) }
+}
+
 // Returns the seconds, up to `last`, in which something counts as arriving while it was closed.
 fn closed_seconds(closure: Closure, last: Int) -> List<Int> {
   List.filled_by((closure.reopened_at else last) - closure.at + 1, offset => closure.at + offset)
@@ -293,6 +298,11 @@ pub fn Sitting.verdict(self) -> Verdict {
   }
 
   if closures[0].ending == :locked { return :short(missing) }
+
+  if @timer_at(closures[0]) is some(left) {
+    if missing <= left + 5 { return :submitted(missing) }
+    return :short_and_submitted(missing - left, left)
+  }
 
   // Go back to the last lock, for as long as each reopening had an extension.
   var counted = List<Extension>()

@@ -16,10 +16,13 @@ pub type Timer {
   left: Int,
   phase: Phase = :waiting,
   is_paused: Bool = false,
-  // The current second's extensions and lowest reading, which only take effect once it's settled.
+  // What the current second has held so far, which only takes effect once it's settled.
   extended: Int = 0,
   lowest: Reading? = none,
+  is_closing: Bool = false,
   readings: List<Reading> = [],
+  // The time left at each lock or submission, from the first reading on.
+  closings: Map<Second, Int> = Map(),
 }
 
 // The events are a whole sitting's, in time order.
@@ -30,7 +33,7 @@ pub fn Timer.new(events: [Event], section: Str, allowed: Int) -> Timer {
     next = events.get(index + 1)?.at
     if next == event.at { continue }
 
-    timer.settle()
+    timer.settle(event.at)
     if next is some(until) { timer.run(until - event.at) }
   }
 
@@ -43,6 +46,7 @@ fn Timer.record(edit self, event: Event, section: Str) {
     :resume => @is_paused = false
     :in_section(name, action) if name == section => {
       @phase = @phase.after(action)
+      if action is :lock | :submit { @is_closing = true }
       if action is :extension(length) { @extended += length }
       if action is :timer(left) and not (@lowest is some(lowest) and lowest.left <= left) {
         @lowest = Reading { at: event.at, line: event.line, left }
@@ -53,7 +57,7 @@ fn Timer.record(edit self, event: Event, section: Str) {
 }
 
 // Applies a second's extensions and then its reading, in whatever order the log had them.
-fn Timer.settle(edit self) {
+fn Timer.settle(edit self, now: Second) {
   @left += @extended
   if @lowest.take() is some(reading) {
     gain = if (reading.left - @left).abs() > tolerance { reading.left - @left } else { 0 }
@@ -61,12 +65,18 @@ fn Timer.settle(edit self) {
     @readings.push(Reading { ..reading, gain })
   }
 
+  // An extension in the second of a closing came too late to be on the timer then.
+  if @is_closing and not @readings.is_empty() { @closings[now] = max(@left - @extended, 0) }
   @extended = 0
+  @is_closing = false
 }
 
 fn Timer.run(edit self, seconds: Int) {
   if @phase == :open and not @is_paused { @left = max(@left - seconds, 0) }
 }
+
+// Returns the time that was left when the section closed, or none if the timer wasn't known yet.
+pub fn Timer.left_at(self, closure: Closure) -> Int? { @closings.get(closure.at) }
 
 // Returns the readings that count. None does after the second in which the section closed for good.
 pub fn Timer.readings_until(self, final_closure: Closure?) -> List<Reading> {
