@@ -2,13 +2,17 @@
 import ./events { Event, Seconds }
 import ./history { Closure }
 import ./timeline { Second, Timeline }
+import ./timer { Timer, tolerance }
 
 pub data Answer { at: Second, line: Int, question: Text }
 
-// A lock that came while working time was still owed, even if that was made up later.
+// A lock that came while working time was still owed, or time was still on the timer, even if that
+// was made up later.
 pub data Cutoff {
   lock: Closure,
   owed: Int,
+  // This is none unless the timer was known, and held more than the tolerance.
+  on_timer: Int?,
   late_answers: List<Answer>,
   // How many more answers arrived while it was locked, too late to count as just after.
   later_count: Int,
@@ -42,7 +46,13 @@ pub fn answers_to(section: Str, events: [Event]) -> List<Answer> {
   })
 }
 
-fn Cutoff.new(lock: Closure, owed: Int, answers: [Answer], window: Seconds) -> Cutoff {
+fn Cutoff.new(
+  lock: Closure,
+  owed: Int,
+  on_timer: Int?,
+  answers: [Answer],
+  window: Seconds,
+) -> Cutoff {
   claim result.lock == lock and result.owed == owed
   claim every answer: Answer {
     result.late_answers.has(answer) == (answers.has(answer) and is_just_after(answer, lock, window))
@@ -50,7 +60,7 @@ fn Cutoff.new(lock: Closure, owed: Int, answers: [Answer], window: Seconds) -> C
 
   while_locked = answers.filter(answer => lock.includes(answer.at))
   late_answers = while_locked.filter(answer => answer.at - lock.at <= window)
-  Cutoff { lock, owed, late_answers, later_count: while_locked.size - late_answers.size }
+  Cutoff { lock, owed, on_timer, late_answers, later_count: while_locked.size - late_answers.size }
 }
 
 pub fn find(
@@ -59,6 +69,7 @@ pub fn find(
   closures: [Closure],
   answers: [Answer],
   timeline: Timeline,
+  timer: Timer,
   window: Seconds,
 ) -> List<Cutoff> {
   claim every closure in closures {
@@ -84,14 +95,27 @@ pub fn find(
   }
 
   closures.filter_map(closure => {
-    owed = allowed - timeline.total_before(closure.at, section, :working)
-    if closure.ending == :locked and owed > 0 {
-      Cutoff(closure, owed, answers, window)
+    owed = max(allowed - timeline.total_before(closure.at, section, :working), 0)
+    on_timer = if timer.left_at(closure) is some(left) and left > tolerance {
+      some(left)
+    } else {
+      none
+    }
+
+    if closure.ending == :locked and (owed > 0 or on_timer is not none) {
+      Cutoff(closure, owed, on_timer, answers, window)
     } else {
       none
     }
   })
 }
 
-// Says whether the answer would have been on time, had the section stayed open for what was owed.
-pub fn Cutoff.is_within_owed(self, answer: Answer) -> Bool { answer.at - @lock.at <= @owed }
+pub type Lateness = within_owed | within_timer | beyond
+
+// Says whether the answer would have been on time, had the section stayed open for what was owed,
+// or else for what was on the timer.
+pub fn Cutoff.lateness(self, answer: Answer) -> Lateness {
+  delay = answer.at - @lock.at
+  if @owed > 0 and delay <= @owed { return :within_owed }
+  if @on_timer is some(left) and delay <= left { :within_timer } else { :beyond }
+}

@@ -177,7 +177,7 @@ fn examine(
   finding.readings = timer.readings_until(history.final_closure())
   answers = cutoffs.answers_to(section, events)
   finding.cutoffs =
-    cutoffs.find(section, allowed, history.closures, answers, timeline, policy.late_window)
+    cutoffs.find(section, allowed, history.closures, answers, timeline, timer, policy.late_window)
   offered = offered_time(allowed, history, finding.cutoffs.last(), finding.extensions)
   finding.verdict = judge(allowed, timeline.total(section, :working), history, timer, offered)
   finding

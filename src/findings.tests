@@ -84,8 +84,8 @@ test "late answers are listed from the second of the lock to the end of the wind
 
   [cutoff] = finding.cutoffs else panic("there's one cutoff")
   expect cutoff.owed == 30 and cutoff.later_count == 1
-  expect cutoff.late_answers.map(late => (late.question, cutoff.is_within_owed(late)))
-    == [("tied", true), ("owed", true), ("last", false)]
+  expect cutoff.late_answers.map(late => (late.question, cutoff.lateness(late)))
+    == [("tied", :within_owed), ("owed", :within_owed), ("last", :beyond)]
 }
 
 test "a timely lock or a submission is no cutoff" {
@@ -194,6 +194,42 @@ test "a known timer replaces the guess about a reopening, either way" {
     == :short_and_submitted(20, 2)
 }
 
+// Returns what was owed at each cutoff, and what its line shows on the timer.
+fn cutoff_times(log: [(Second, SectionAction)]) -> List<(Int, Int?)> {
+  essay(log).cutoffs.map(cutoff => (cutoff.owed, cutoff.on_timer))
+}
+
+test "a lock with over 5 seconds on a known timer is a cutoff, even if nothing is owed" {
+  expect cutoff_times([(0, :timer(100)), (94, :lock)]) == [(0, 6)]
+  expect cutoff_times([(0, :timer(100)), (95, :lock)]).is_empty()
+  expect cutoff_times([(0, :timer(100)), (94, :submit), (94, :lock)]).is_empty()
+  expect cutoff_times([(0, :timer(60)), (54, :lock)]) == [(36, 6)]
+  expect cutoff_times([(0, :timer(60)), (55, :lock)]) == [(35, none)]
+}
+
+test "a lock is no cutoff for an extension in its own second, or for a later reading" {
+  expect cutoff_times([(0, :timer(90)), (90, :extension(60)), (90, :lock)]).is_empty()
+  expect cutoff_times([(9, :extension(60)), (90, :lock), (91, :reopen), (91, :timer(60))])
+    .is_empty()
+}
+
+fn lateness_of(log: [(Second, SectionAction)], answered_at: [Second]) -> List<cutoffs.Lateness> {
+  cutoff = essay(log + answered_at.map(at => (at, answer("q")))).cutoffs[0]
+  cutoff.late_answers.map(late => cutoff.lateness(late))
+}
+
+test "a late answer is set against the time owed, and then against the timer that's shown" {
+  expect lateness_of([(0, :timer(100)), (80, :lock)], [90, 91, 100, 101])
+    == [:within_owed, :within_timer, :within_timer, :beyond]
+
+  // Nothing is owed, so not even an answer in the lock's own second is within that.
+  expect lateness_of([(0, :timer(100)), (90, :lock)], [90]) == [:within_timer]
+
+  // The timer's 5 seconds aren't shown.
+  expect lateness_of([(0, :timer(70)), (88, :timer(6)), (89, :lock)], [90, 91])
+    == [:within_owed, :beyond]
+}
+
 test "readings count until the second in which the section closed for good" {
   finding = essay([
     (60, :lock),
@@ -235,7 +271,8 @@ test "shortfalls and cutoffs match the model's seconds" (
     }
   }
 
-  expect finding.cutoffs.map(cutoff => (cutoff.lock.line, cutoff.owed)) == expected
+  owing = finding.cutoffs.filter(cutoff => cutoff.owed > 0 or cutoff.on_timer is none)
+  expect owing.map(cutoff => (cutoff.lock.line, cutoff.owed)) == expected
   expect shortfall == if finding.verdict is :short(found) { some(found) } else { none }
 }
 

@@ -613,3 +613,68 @@ test "the timer stops at zero, and a reading opens nothing and needs an allowanc
     """
   expect_report("ann,bio,essay,60,50%,10\nann,bio,quiz,10,50%,0", log_rows, stdout, timeout: 7200)
 }
+
+test "a lock before an extension ran out is a cutoff, though nothing is owed" with scenarios {
+  log_rows = """
+    2026-05-04T09:00:00Z,ann,bio,essay,pc,page,
+    2026-05-04T09:00:00Z,ann,bio,essay,,timer,90m
+    2026-05-04T09:50:00Z,ann,bio,essay,,extension,3
+    2026-05-04T10:30:00Z,ann,bio,essay,,lock,
+    2026-05-04T10:30:10Z,ann,bio,essay,pc,answer,q8
+    2026-05-04T10:33:01Z,ann,bio,essay,pc,answer,q9
+    """
+  stdout = """
+    ann, bio: 2026-05-04 09:00:00 to 2026-05-04 10:33:01
+
+      essay: the time was given
+        Allowed      90m 00s  60m 00s standard + 30m 00s extra
+        Working      90m 00s
+        Rest          0m 00s  of 10m 00s permitted
+        Unavailable   0m 00s
+        Timer first read 90m 00s at 2026-05-04 09:00:00 (line 3), as expected.
+        Cut off at 2026-05-04 10:30:00 (line 5) with 0m 00s owed, and 3m 00s on the timer.
+          Answer to q8 (line 6) arrived 0m 10s later, within the time on the timer.
+          Answer to q9 (line 7) arrived 3m 01s later, beyond the time owed.
+          Never reopened.
+        Extension of 3m 00s at 2026-05-04 09:50:00 (line 4).
+          It came before the section closed.
+
+    Sections: 0 short, 1 given, 0 submitted early, 0 undetermined.
+    Times are UTC. A device counts as offline 7200s after its last signal.
+
+    """
+  expect_report("ann,bio,essay,60,50%,10", log_rows, stdout, timeout: 7200)
+}
+
+test "a cutoff's timer carries over to its reopening" with scenarios {
+  log_rows = """
+    2026-05-04T09:00:00Z,ann,bio,essay,pc,page,
+    2026-05-04T09:00:00Z,ann,bio,essay,,timer,60m
+    2026-05-04T09:59:50Z,ann,bio,essay,,extension,5
+    2026-05-04T10:00:00Z,ann,bio,essay,,lock,
+    2026-05-04T10:00:20Z,ann,bio,essay,pc,answer,q7
+    2026-05-04T10:01:00Z,ann,bio,essay,,reopen,
+    2026-05-04T10:01:00Z,ann,bio,essay,pc,page,
+    2026-05-04T10:05:50Z,ann,bio,essay,,submit,
+    """
+  stdout = """
+    ann, bio: 2026-05-04 09:00:00 to 2026-05-04 10:05:50
+
+      essay: SHORT by 25m 00s, and submitted with a further 0m 10s unused
+        Allowed      90m 00s  60m 00s standard + 30m 00s extra
+        Working      64m 50s
+        Rest          0m 00s  of 10m 00s permitted
+        Unavailable   0m 00s
+        Timer first read 60m 00s at 2026-05-04 09:00:00 (line 3), 30m 00s less than expected.
+        Cut off at 2026-05-04 10:00:00 (line 5) with 30m 00s owed, and 5m 00s on the timer.
+          Answer to q7 (line 6) arrived 0m 20s later, within the time owed.
+          Reopened at 2026-05-04 10:01:00.
+        Extension of 5m 00s at 2026-05-04 09:59:50 (line 4).
+          It came before the section closed.
+
+    Sections: 1 short, 0 given, 0 submitted early, 0 undetermined.
+    Times are UTC. A device counts as offline 7200s after its last signal.
+
+    """
+  expect_report("ann,bio,essay,60,50%,10", log_rows, stdout, timeout: 7200)
+}

@@ -251,9 +251,13 @@ fn closed_seconds(closure: Closure, last: Int) -> List<Int> {
 pub fn Sitting.cutoffs(self, window: Int) -> List<Cutoff> {
   var cutoffs = List<Cutoff>()
   for lock in @closures() {
-    if lock.ending != :locked or @owed_at(lock.at) < 1 { continue }
+    if lock.ending != :locked { continue }
 
-    var cutoff = Cutoff { lock, owed: @owed_at(lock.at), late_answers: [], later_count: 0 }
+    var cutoff = Cutoff { lock, owed: 0, on_timer: none, late_answers: [], later_count: 0 }
+    if @owed_at(lock.at) >= 1 { cutoff.owed = @owed_at(lock.at) }
+    if @timer_at(lock) is some(left) and left >= 6 { cutoff.on_timer = left }
+    if cutoff.owed == 0 and cutoff.on_timer is none { continue }
+
     for entry in @log {
       :answer(_, question) = entry.action else continue
       delay = closed_seconds(lock, @start + @seconds.size).find(entry.at) else continue

@@ -4,7 +4,7 @@ import time
 import unicode
 import ./allowances { Allowances, SittingId }
 import ./conflicts { Conflict, MissingEvent }
-import ./cutoffs { Cutoff }
+import ./cutoffs { Cutoff, Lateness }
 import ./extensions { Extension, Outcome }
 import ./facts
 import ./findings { Audit, Finding, Policy, Verdict }
@@ -94,17 +94,22 @@ fn add_readings(edit out: Text, readings: [Reading]) {
   }
 }
 
+table lateness_text(lateness: Lateness) -> Str {
+  :within_owed  => "within the time owed"
+  :within_timer => "within the time on the timer"
+  :beyond       => "beyond the time owed"
+}
+
 fn add_cutoff(edit out: Text, cutoff: Cutoff) {
   lock = cutoff.lock
-  add_line(
-    edit out,
-    "    Cut off at {evidence(lock.at, lock.line)} with {length(cutoff.owed)} owed.",
-  )
+  var remaining = "{length(cutoff.owed)} owed"
+  if cutoff.on_timer is some(left) { remaining.add(", and {length(left)} on the timer") }
+  add_line(edit out, "    Cut off at {evidence(lock.at, lock.line)} with {remaining}.")
   for answer in cutoff.late_answers {
     delay = length(answer.at - lock.at)
-    side = if cutoff.is_within_owed(answer) { "within" } else { "beyond" }
+    lateness = lateness_text(cutoff.lateness(answer))
     subject = "Answer to {answer.question} (line {answer.line})"
-    add_line(edit out, "      {subject} arrived {delay} later, {side} the time owed.")
+    add_line(edit out, "      {subject} arrived {delay} later, {lateness}.")
   }
 
   if cutoff.later_count > 0 {
