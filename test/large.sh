@@ -17,6 +17,21 @@ awk 'BEGIN {
 "$PROGRAM" allowances.csv log.csv > report
 test "$(grep -c 'SHORT by 45m 00s' report)" = 1000
 
+# The same class, with a reading in place of each of one device's heartbeats. The timer starts 45
+# minutes short, and loses 6 seconds more by each reading.
+awk -F, -v OFS=, '
+  $5 == "d1" {
+    t = (substr($1, 12, 2) - 9) * 3600 + substr($1, 15, 2) * 60 + substr($1, 18, 2)
+    left = 10800 - t - int(t / 30) * 6
+    $6 = "timer"; $7 = (left > 0 ? left : 0) "s"
+  }
+  $6 == "lock" { $6 = "submit" }
+  { print }
+' log.csv > timed.csv
+"$PROGRAM" allowances.csv timed.csv > report
+test "$(grep -c 'SHORT by 45m 00s, and submitted with a further 0m 00s unused' report)" = 1000
+test "$(grep -c 'It lost 29m 54s' report)" = 1000
+
 # The work depends on the number of events, and not on the number of seconds.
 cat > log.csv <<END
 time,student,exam,section,device,event,detail
@@ -25,3 +40,7 @@ time,student,exam,section,device,event,detail
 END
 "$PROGRAM" allowances.csv log.csv --student s0 --timeline > report
 grep -qF 'SHORT by 224m 00s' report
+
+echo 9999-12-31T23:59:59Z,s0,bio,essay,,timer,1m >> log.csv
+"$PROGRAM" allowances.csv log.csv --student s0 > report
+grep -qF '224m 00s owed, and 1m 00s on the timer' report
