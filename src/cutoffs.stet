@@ -53,7 +53,7 @@ fn Cutoff.new(
   answers: [Answer],
   window: Seconds,
 ) -> Cutoff {
-  claim result.lock == lock and result.owed == owed
+  claim result.lock == lock and result.owed == owed and result.on_timer == on_timer
   claim every answer: Answer {
     result.late_answers.has(answer) == (answers.has(answer) and is_just_after(answer, lock, window))
   }
@@ -74,17 +74,20 @@ pub fn find(
 ) -> List<Cutoff> {
   claim every closure in closures {
     if closure.ending == :locked
-        and timeline.count_before(closure.at, section, :working) < allowed {
+        and (timeline.count_before(closure.at, section, :working) < allowed
+          or (timer.left_at(closure.at) else 0) > 5) {
       any cutoff in result { cutoff.lock == closure }
     }
   }
 
   claim every cutoff in result {
     working = timeline.count_before(cutoff.lock.at, section, :working)
+    left = timer.left_at(cutoff.lock.at) else 0
     closures.has(cutoff.lock)
       and cutoff.lock.ending == :locked
-      and cutoff.owed > 0
-      and working + cutoff.owed == allowed
+      and (cutoff.owed > 0 or left > 5)
+      and cutoff.owed == max(allowed - working, 0)
+      and (if left > 5 { cutoff.on_timer == left } else { cutoff.on_timer is none })
   }
 
   claim every cutoff in result {
@@ -96,7 +99,7 @@ pub fn find(
 
   closures.filter_map(closure => {
     owed = max(allowed - timeline.total_before(closure.at, section, :working), 0)
-    on_timer = if timer.left_at(closure) is some(left) and left > tolerance {
+    on_timer = if timer.left_at(closure.at) is some(left) and left > tolerance {
       some(left)
     } else {
       none

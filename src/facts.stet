@@ -70,6 +70,12 @@ pub spec fn closure_at(events: [Event], index: Int, section: Str) -> Closure? {
   }
 }
 
+// The closure that begins at this index, if it's a submission that no reopening follows.
+pub spec fn final_submission_at(events: [Event], index: Int, section: Str) -> Closure? {
+  closure = try closure_at(events, index, section)
+  if closure.ending == :submitted and closure.reopened_at is none { closure } else { none }
+}
+
 // The section closed in or before this second, and no closure ended in this second or later.
 pub spec fn is_closed_for_good_by(events: [Event], section: Str, second: Int) -> Bool {
   has_closed = any index in 0..events.size {
@@ -250,4 +256,61 @@ pub spec fn lacks_opening(events: [Event], index: Int) -> Bool {
       first_opens_or_closes(events, later, section)
         and events[later].action is :in_section(_, :answer(_, _) | :lock | :submit)
     }
+}
+
+// The total length of the section's extensions in this second.
+pub spec fn extended_in(events: [Event], section: Str, now: Int) -> Int {
+  events.sum(event => match event.action {
+    :in_section(name, :extension(length)) if name == section and event.at == now => length
+    else => 0
+  })
+}
+
+// What the event says was left on the section's timer, if it's a reading of that.
+pub spec fn reading_of(event: Event, section: Str) -> Int? {
+  if event.action is :in_section(name, :timer(left)) and name == section { left } else { none }
+}
+
+pub spec fn lowest_reading_in(events: [Event], section: Str, now: Int) -> Int? {
+  claim every event in events {
+    if event.at == now and reading_of(event, section) is some(left) {
+      result is some(lowest) and lowest <= left
+    }
+  }
+
+  claim result is none
+    or any event in events { event.at == now and reading_of(event, section) == result }
+
+  last = try events.last()
+  earlier = lowest_reading_in(events[..events.size - 1], section, now)
+  left = reading_of(last, section) else return earlier
+  if last.at == now { min(left, earlier else left) } else { earlier }
+}
+
+// The timer's value once a second's extensions and reading have been applied to `before`.
+pub spec fn settled(events: [Event], section: Str, now: Int, before: Int) -> Int {
+  expected = before + extended_in(events, section, now)
+  left = lowest_reading_in(events, section, now) else return expected
+  if expected - 5 <= left <= expected + 5 { expected } else { left }
+}
+
+// The timer's value as this second begins, found by ticking through all the seconds before it.
+pub spec fn timer_entering(events: [Event], section: Str, allowed: Int, now: Int) -> Int {
+  decreases now - (events.first()?.at else now)
+
+  if events.is_empty() or now <= events[0].at { return allowed }
+  value = settled(events, section, now - 1, timer_entering(events, section, allowed, now - 1))
+  past = logged_by(events, now - 1)
+  if is_open(past, section) and not is_paused(past) { max(value - 1, 0) } else { value }
+}
+
+pub spec fn is_timer_known(events: [Event], section: Str, now: Int) -> Bool {
+  any event in events { event.at <= now and reading_of(event, section) is not none }
+}
+
+// The timer at a lock or a submission in this second, or none if it wasn't known yet.
+pub spec fn timer_at(events: [Event], section: Str, allowed: Int, now: Int) -> Int? {
+  if not is_timer_known(events, section, now) { return none }
+  value = settled(events, section, now, timer_entering(events, section, allowed, now))
+  max(value - extended_in(events, section, now), 0)
 }

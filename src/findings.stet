@@ -5,7 +5,7 @@ import ./cutoffs { Answer, Cutoff }
 import ./events { Event, Seconds }
 import ./extensions { Extension }
 import ./facts
-import ./history { History }
+import ./history { Closure, History }
 import ./replay
 import ./timeline { Timeline }
 import ./timer { Reading, Timer, tolerance }
@@ -56,20 +56,57 @@ spec fn Finding.has_fair_verdict(self, events: [Event], timeline: Timeline) -> B
   }
 }
 
-// Its cutoffs are just the log's locks that closed the section while time was owed.
+// What the log says was on the timer when the section closed, if it has an allowance.
+spec fn Finding.timer_at(self, closure: Closure, events: [Event]) -> Int? {
+  allowance = try @allowance
+  facts.timer_at(events, @section, allowance.standard + allowance.extra, closure.at)
+}
+
+// If the section ended in a submission with time missing and the timer known, the timer decides.
+spec fn Finding.is_judged_by_timer(self, events: [Event], timeline: Timeline) -> Bool {
+  missing = @owed_at(timeline.end, timeline)
+  every index in 0..events.size {
+    if facts.final_submission_at(events, index, @section) is some(submission)
+        and missing > 0
+        and @timer_at(submission, events) is some(left) {
+      if missing > left + 5 {
+        @verdict is :short_and_submitted(shortfall, unused)
+          and (shortfall, unused) == (missing - left, left)
+      } else {
+        @verdict is :submitted(unused) and unused == missing
+      }
+    }
+  }
+}
+
+// A student who submitted is never said to have given up much more time than a known timer held.
+spec fn Finding.has_fair_unused_time(self, events: [Event]) -> Bool {
+  :submitted(unused) | :short_and_submitted(_, unused) = @verdict else return true
+  every index in 0..events.size {
+    if facts.final_submission_at(events, index, @section) is some(submission)
+        and @timer_at(submission, events) is some(left) {
+      unused <= left + 5
+    }
+  }
+}
+
+// Its cutoffs are just the log's locks that closed the section while time was owed, or with over 5
+// seconds on a known timer.
 spec fn Finding.has_exact_cutoffs(self, events: [Event], timeline: Timeline) -> Bool {
   none_is_lost = every index in 0..events.size {
     if facts.closure_at(events, index, @section) is some(lock)
         and lock.ending == :locked
-        and @owed_at(lock.at, timeline) > 0 {
+        and (@owed_at(lock.at, timeline) > 0 or (@timer_at(lock, events) else 0) > 5) {
       any cutoff in @cutoffs { cutoff.lock == lock }
     }
   }
 
   none_is_lost and every cutoff in @cutoffs {
+    left = @timer_at(cutoff.lock, events) else 0
     cutoff.lock.ending == :locked
-      and cutoff.owed > 0
-      and cutoff.owed == @owed_at(cutoff.lock.at, timeline)
+      and (cutoff.owed > 0 or left > 5)
+      and cutoff.owed == max(@owed_at(cutoff.lock.at, timeline), 0)
+      and (if left > 5 { cutoff.on_timer == left } else { cutoff.on_timer is none })
       and any index in 0..events.size { facts.closure_at(events, index, @section) == cutoff.lock }
   }
 }
@@ -140,7 +177,7 @@ fn judge(allowed: Int, working: Int, history: History, timer: Timer, offered: In
 
   match closure.ending {
     :locked => :short(missing)
-    :submitted if timer.left_at(closure) is some(left) => {
+    :submitted if timer.left_at(closure.at) is some(left) => {
       if missing - left > tolerance {
         :short_and_submitted(missing - left, left)
       } else {
@@ -162,8 +199,12 @@ fn examine(
   timeline: Timeline,
   policy: Policy,
 ) -> Finding {
+  proved require facts.is_in_order(events)
+
   claim result.section == section and result.allowance == allowance
   claim result.has_fair_verdict(events, timeline)
+  claim result.is_judged_by_timer(events, timeline)
+  claim result.has_fair_unused_time(events)
   claim result.has_exact_cutoffs(events, timeline)
   claim result.has_exact_late_answers(events, policy.late_window)
   claim result.has_exact_extensions(events)
@@ -205,6 +246,8 @@ pub fn audit(
   claim every finding in result.findings {
     finding.allowance == allowances.get(finding.section)
       and finding.has_fair_verdict(events, result.timeline)
+      and finding.is_judged_by_timer(events, result.timeline)
+      and finding.has_fair_unused_time(events)
       and finding.has_exact_cutoffs(events, result.timeline)
       and finding.has_exact_late_answers(events, policy.late_window)
       and finding.has_exact_extensions(events)

@@ -1,5 +1,8 @@
 // Follows the platform's timer for one section, and compares each reading with what's expected.
+part proofs/timer
+
 import ./events { Event, Phase, Seconds }
+import ./facts { is_in_order }
 import ./history { Closure }
 import ./timeline { Second }
 
@@ -24,17 +27,60 @@ pub type Timer {
   // The time left at each lock or submission, from the first reading on.
   closings: Map<Second, Int> = Map(),
 }
+  claim every _, left in @closings { left >= 0 }
 
 // The events are a whole sitting's, in time order.
 pub fn Timer.new(events: [Event], section: Str, allowed: Int) -> Timer {
+  claim every event in events {
+    if is_in_order(events) and facts.closes(event, section) {
+      result.left_at(event.at) == facts.timer_at(events, section, allowed, event.at)
+    }
+  }
+
   var timer = Timer { left: allowed }
   for index, event in events {
+    invariant if is_in_order(events) and events.get(index)?.at is some(now) {
+      timer.left == facts.timer_entering(events, section, allowed, now)
+        and timer.has_recorded(events[..index], section, now)
+        and timer.has_settled(events, section, allowed, now - 1)
+    }
+
+    invariant if is_in_order(events) and 0 < index == events.size {
+      timer.has_settled(events, section, allowed, events[index - 1].at)
+    }
+
     timer.record(event, section)
+    proof facts.phase_after_one_more(events, index, section)
+    prove if is_in_order(events) { timer.has_recorded(events[..index + 1], section, event.at) }
+
     next = events.get(index + 1)?.at
     if next == event.at { continue }
 
+    spec recorded = timer
     timer.settle(event.at)
-    if next is some(until) { timer.run(until - event.at) }
+    prove if is_in_order(events) {
+      timer.has_settled(events, section, allowed, event.at)
+        and timer.left == facts.settled(events, section, event.at, recorded.left)
+    } by {
+      second_is_over(events, section, index + 1, event.at)
+    }
+
+    if next is some(until) {
+      timer.run(until - event.at)
+      prove if is_in_order(events) {
+        timer.left == facts.timer_entering(events, section, allowed, until)
+      } by {
+        runs_between(events, section, allowed, index + 1, until)
+      }
+
+      prove if is_in_order(events) { timer.has_recorded(events[..index + 1], section, until) } by {
+        second_is_empty(events[..index + 1], section, until)
+      }
+
+      prove if is_in_order(events) { timer.has_settled(events, section, allowed, until - 1) } by {
+        stays_settled(timer, events, section, allowed, index + 1)
+      }
+    }
   }
 
   timer
@@ -75,8 +121,8 @@ fn Timer.run(edit self, seconds: Int) {
   if @phase == :open and not @is_paused { @left = max(@left - seconds, 0) }
 }
 
-// Returns the time that was left when the section closed, or none if the timer wasn't known yet.
-pub fn Timer.left_at(self, closure: Closure) -> Int? { @closings.get(closure.at) }
+// Returns the time that was left at a lock or a submission, or none if the timer wasn't known yet.
+pub fn Timer.left_at(self, closing: Second) -> Int? { @closings.get(closing) }
 
 // Returns the readings that count. None does after the second in which the section closed for good.
 pub fn Timer.readings_until(self, final_closure: Closure?) -> List<Reading> {
