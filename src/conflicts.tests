@@ -52,7 +52,7 @@ table Wait   | seconds: Int {
 }
 
 // `pause` and `lockout` each begin one, or end the one that's in force.
-type Doing = pause | lockout | think | answer | disconnect | get_cut_off
+type Doing = pause | lockout | think | answer | disconnect | get_cut_off | read_timer
 
 // One section of an ordinary sitting. The break before it can be of any length.
 data Part {
@@ -82,6 +82,7 @@ fn complete_log(parts: Parts) -> List<Event> {
         :answer if not is_paused and not is_locked_out => :in_section(section, :answer("pc", "q"))
         :think | :answer => heartbeat
         :disconnect => :disconnect("pc")
+        :read_timer => :in_section(section, :timer(60))
         :get_cut_off => :in_section(section, :lock)
       }
 
