@@ -1,10 +1,10 @@
 # Notes
 
 ## Open questions for the owner
-- Should a reading in the second of a submission always replace our estimate? Today one that's
-  within 5 seconds only confirms it, and the verdict allows 5 more. So if we expect 60 seconds, the
-  reading says 55 and 65 are missing, all 65 are called unused. That keeps rule 11 for the timer as
-  we follow it, but is 10 seconds more than the student saw.
+- Should the grace also hide a small cutoff that has late answers? Its ticket leaves out the "whole
+  entry" of any small cutoff, but doesn't mention rule 6, which lists every such answer. An answer
+  that missed the lock by a second may be a lost mark, so today that cutoff keeps its whole entry.
+  Hiding it would need an exception to rule 6.
 
 ## Rules that must always hold
 1. Every second of my sitting has exactly one label, and counts toward at most one section, however
@@ -24,6 +24,10 @@
     timer held.
 12. Readings never change a second's label, or the verdict on a section that was locked for good.
 13. A log with no readings gives the report that it would if the program knew nothing of timers.
+14. The grace never changes a second's label, or the size of my shortfall or unused time.
+15. If my shortfall is more than the grace, my section is still called SHORT.
+16. With no grace, or a grace of 0, the report is what it would be if the program knew nothing of a
+    grace.
 
 ## Other rules that a user would notice
 - A sitting is one student's events for one exam, so a retake needs its own exam name.
@@ -43,8 +47,9 @@
   section was locked. An extension in the second of a reopening belongs to that reopening, even if
   the section closed again at once. It's still left out of the timer at that closing.
 - A reopening with an extension of 0 offers no time.
-- A cutoff is listed even if the time was made up later. Its answers from after the late window are
-  only counted.
+- A cutoff that the grace doesn't hide is listed even if the time was made up later. Its answers
+  from after the late window are only counted, and don't stop the grace from hiding it.
+- A cutoff that the grace hides still counts in working out what a reopening offered.
 - An answer during a pause or a lockout, or an `open` for a closed section, doesn't end that state.
   The report gives a caution at the first of each kind.
 - A pause and a resume, a lockout and a readmit, or any two of a section's lock, submission and
