@@ -17,6 +17,7 @@ data Options {
   timeline: Bool,                           // also show how every second was labeled
   heartbeat_timeout: PositiveSeconds = 60,  // trust a device for this long after each signal
   late_window: u32 = 300,                   // list the answers from up to this long after a cutoff
+  grace: u32 = 0,                           // set apart shortfalls of up to this long
 }
 
 Options is cli.Cli {
@@ -25,6 +26,7 @@ Options is cli.Cli {
   student as "--student NAME"
   heartbeat_timeout as "--heartbeat-timeout SECONDS"
   late_window as "--late-window SECONDS"
+  grace as "--grace SECONDS"
 }
 
 data Failure { exit_code: u8, message: Text }
@@ -51,7 +53,13 @@ fn run(options: Options) {
 
   sittings = load(options.log, "log", text => log.parse(text))
   policy = Policy { heartbeat_timeout: options.heartbeat_timeout, late_window: options.late_window }
-  request = report.Request { policy, student: options.student, shows_timeline: options.timeline }
+  request = report.Request {
+    policy,
+    student: options.student,
+    shows_timeline: options.timeline,
+    grace: options.grace,
+  }
+
   output = report.write(granted, sittings, request)
   io.with_stdout(add => add(output)) catch e {
     fail Failure { exit_code: lost_output, message: "the report is incomplete: {e}" }

@@ -678,3 +678,111 @@ test "a cutoff's timer carries over to its reopening" with scenarios {
     """
   expect_report("ann,bio,essay,60,50%,10", log_rows, stdout, timeout: 7200)
 }
+
+test "the grace covers a submission's shortfall, and leaves the other verdicts alone"
+    with scenarios {
+  allowance_rows = """
+    ann,bio,essay,60,50%,0
+    bob,bio,essay,60,50%,0
+    cat,bio,essay,60,50%,0
+    """
+  log_rows = """
+    2026-05-04T09:00:00Z,ann,bio,essay,,open,
+    2026-05-04T09:00:00Z,ann,bio,essay,,timer,90m
+    2026-05-04T09:00:08Z,ann,bio,essay,pc,page,
+    2026-05-04T10:10:00Z,ann,bio,essay,,submit,
+    2026-05-04T09:00:00Z,bob,bio,essay,pc,page,
+    2026-05-04T10:29:50Z,bob,bio,essay,,submit,
+    2026-05-04T09:00:00Z,cat,bio,essay,pc,page,
+    2026-05-04T10:29:50Z,cat,bio,essay,pc,heartbeat,
+    """
+  stdout = """
+    ann, bio: 2026-05-04 09:00:00 to 2026-05-04 10:10:00
+
+      essay: short by 0m 08s, within the grace, and submitted with a further 20m 00s unused
+        Allowed      90m 00s  60m 00s standard + 30m 00s extra
+        Working      69m 52s
+        Rest          0m 00s  of 0m 00s permitted
+        Unavailable   0m 08s  offline 0m 08s
+        Timer first read 90m 00s at 2026-05-04 09:00:00 (line 3), as expected.
+
+    bob, bio: 2026-05-04 09:00:00 to 2026-05-04 10:29:50
+
+      essay: submitted with 0m 10s unused
+        Allowed      90m 00s  60m 00s standard + 30m 00s extra
+        Working      89m 50s
+        Rest          0m 00s  of 0m 00s permitted
+        Unavailable   0m 00s
+
+    cat, bio: 2026-05-04 09:00:00 to 2026-05-04 10:29:50
+
+      essay: UNDETERMINED, as the log ends with it open and 0m 10s owed
+        Allowed      90m 00s  60m 00s standard + 30m 00s extra
+        Working      89m 50s
+        Rest          0m 00s  of 0m 00s permitted
+        Unavailable   0m 00s
+
+    Sections: 0 short, 1 within the grace of 30s, 0 given, 1 submitted early, 1 undetermined.
+    Times are UTC. A device counts as offline 7200s after its last signal.
+
+    """
+  expect_report(allowance_rows, log_rows, stdout, "--grace 30", timeout: 7200)
+}
+
+test "with a grace of 0, one second is still SHORT" with scenarios {
+  log_rows = """
+    2026-05-04T09:00:00Z,ann,bio,essay,,open,
+    2026-05-04T09:00:01Z,ann,bio,essay,pc,page,
+    2026-05-04T10:30:00Z,ann,bio,essay,,lock,
+    """
+  stdout = """
+    ann, bio: 2026-05-04 09:00:00 to 2026-05-04 10:30:00
+
+      essay: SHORT by 0m 01s
+        Allowed      90m 00s  60m 00s standard + 30m 00s extra
+        Working      89m 59s
+        Rest          0m 00s  of 0m 00s permitted
+        Unavailable   0m 01s  offline 0m 01s
+        Cut off at 2026-05-04 10:30:00 (line 4) with 0m 01s owed.
+          Never reopened.
+
+    Sections: 1 short, 0 given, 0 submitted early, 0 undetermined.
+    Times are UTC. A device counts as offline 7200s after its last signal.
+
+    """
+  expect_report("ann,bio,essay,60,50%,0", log_rows, stdout, "--grace 0", timeout: 7200)
+}
+
+test "the summary counts the sections within the grace, even if there are none" with scenarios {
+  log_rows = """
+    2026-05-04T09:00:00Z,ann,bio,essay,pc,page,
+    2026-05-04T10:30:00Z,ann,bio,essay,,lock,
+    """
+  stdout = """
+    ann, bio: 2026-05-04 09:00:00 to 2026-05-04 10:30:00
+
+      essay: the time was given
+        Allowed      90m 00s  60m 00s standard + 30m 00s extra
+        Working      90m 00s
+        Rest          0m 00s  of 0m 00s permitted
+        Unavailable   0m 00s
+
+    Sections: 0 short, 0 within the grace of 120s, 1 given, 0 submitted early, 0 undetermined.
+    Times are UTC. A device counts as offline 7200s after its last signal.
+
+    """
+  expect_report("ann,bio,essay,60,50%,0", log_rows, stdout, "--grace 120", timeout: 7200)
+}
+
+test "the grace takes the same numbers as the late window" with scenarios {
+  with_tool(() => {
+    for seconds in ["1.5", "-1", "30s", "4294967296"] {
+      refused = run_command("allowances log --grace {seconds}")
+      expect refused.exit_code == 2 and refused.stdout == "" and refused.stderr.contains("--grace")
+      expect run_command("allowances log --late-window {seconds}").exit_code == 2
+    }
+
+    expect run_command("allowances log --grace 4294967295 --late-window 4294967295").stdout
+      .contains("0 short, 1 within the grace of 4294967295s, 0 given")
+  })
+}

@@ -5,6 +5,7 @@ import unicode
 import ./allowances { Allowances, SittingId }
 import ./conflicts { Conflict, MissingEvent }
 import ./cutoffs { Cutoff, Lateness }
+import ./events { Seconds }
 import ./extensions { Extension, Outcome }
 import ./facts
 import ./findings { Audit, Finding, Policy, Verdict }
@@ -12,7 +13,8 @@ import ./log { Sittings }
 import ./timeline { Cause, Label, Second, Timeline }
 import ./timer { Reading }
 
-pub data Request { policy: Policy, student: Text?, shows_timeline: Bool }
+// The grace is no part of the policy, so the audit can't see it, and it changes no label or number.
+pub data Request { policy: Policy, student: Text?, shows_timeline: Bool, grace: Seconds = 0 }
 
 fn Request.wants(self, id: SittingId) -> Bool { @student is none or @student == id.student }
 
@@ -39,12 +41,22 @@ fn label_text(label: Label) -> Text {
   }
 }
 
-fn verdict_text(verdict: Verdict) -> Text {
+fn is_within_grace(shortfall: Int, grace: Seconds) -> Bool { shortfall <= grace }
+
+fn shortfall_text(shortfall: Int, grace: Seconds) -> Text {
+  if is_within_grace(shortfall, grace) {
+    "short by {length(shortfall)}, within the grace"
+  } else {
+    "SHORT by {length(shortfall)}"
+  }
+}
+
+fn verdict_text(verdict: Verdict, grace: Seconds) -> Text {
   match verdict {
     :given => "the time was given"
-    :short(shortfall) => "SHORT by {length(shortfall)}"
+    :short(shortfall) => shortfall_text(shortfall, grace)
     :short_and_submitted(shortfall, unused) => {
-      "SHORT by {length(shortfall)}, and submitted with a further {length(unused)} unused"
+      "{shortfall_text(shortfall, grace)}, and submitted with a further {length(unused)} unused"
     }
     :submitted(unused) => "submitted with {length(unused)} unused"
     :unfinished(missing) => "UNDETERMINED, as the log ends with it open and {length(missing)} owed"
@@ -133,8 +145,8 @@ fn add_extension(edit out: Text, extension: Extension) {
   add_line(edit out, "      {outcome_text(extension.outcome)}")
 }
 
-fn add_finding(edit out: Text, finding: Finding, timeline: Timeline) {
-  add_line(edit out, "  {finding.section}: {verdict_text(finding.verdict)}")
+fn add_finding(edit out: Text, finding: Finding, timeline: Timeline, grace: Seconds) {
+  add_line(edit out, "  {finding.section}: {verdict_text(finding.verdict, grace)}")
   for line in totals_table(finding, timeline).lines() {
     add_line(edit out, "    {line.trim_end()}")
   }
@@ -175,14 +187,14 @@ fn conflict_text(conflict: Conflict) -> Text {
   }
 }
 
-fn add_sitting(edit out: Text, id: SittingId, audit: Audit, is_logged: Bool) {
+fn add_sitting(edit out: Text, id: SittingId, audit: Audit, is_logged: Bool, grace: Seconds) {
   period = "{clock(audit.timeline.start)} to {clock(audit.timeline.end)}"
   add_line(edit out, "{id.student}, {id.exam}: {if is_logged { period } else { "not in the log" }}")
   for conflict in audit.conflicts { add_line(edit out, "  Caution: {conflict_text(conflict)}.") }
 
   for finding in audit.findings {
     out.add("\n")
-    add_finding(edit out, finding, audit.timeline)
+    add_finding(edit out, finding, audit.timeline, grace)
   }
 
   out.add("\n")
@@ -205,18 +217,22 @@ fn add_timeline(edit out: Text, timeline: Timeline) {
   out.add("\n")
 }
 
-fn summary(verdicts: [Verdict]) -> Text {
-  var short = 0, given = 0, submitted = 0, undetermined = 0
+fn summary(verdicts: [Verdict], grace: Seconds) -> Text {
+  var short = 0, within = 0, given = 0, submitted = 0, undetermined = 0
   for verdict in verdicts {
     match verdict {
-      :short(_) | :short_and_submitted(_, _) => short += 1
+      :short(shortfall) | :short_and_submitted(shortfall, _) => {
+        if is_within_grace(shortfall, grace) { within += 1 } else { short += 1 }
+      }
       :given => given += 1
       :submitted(_) => submitted += 1
       :unfinished(_) | :not_opened | :no_allowance => undetermined += 1
     }
   }
 
-  "Sections: {short} short, {given} given, {submitted} submitted early, {undetermined} undetermined."
+  var line = "Sections: {short} short, "
+  if grace > 0 { line.add("{within} within the grace of {grace}s, ") }
+  line + "{given} given, {submitted} submitted early, {undetermined} undetermined."
 }
 
 // For each folded id, returns the line of the earliest row whose own sitting has no allowances.
@@ -238,12 +254,12 @@ pub fn write(allowances: Allowances, sittings: Sittings, request: Request) -> Te
     if not request.wants(id) { continue }
     miscased_line = left_out_lines.get(id.folded())
     audit = findings.audit(sections, sittings.get(id) else [], request.policy, miscased_line)
-    add_sitting(edit out, id, audit, is_logged: sittings.has(id))
+    add_sitting(edit out, id, audit, is_logged: sittings.has(id), grace: request.grace)
     if request.shows_timeline { add_timeline(edit out, audit.timeline) }
     verdicts += audit.findings.map(finding => finding.verdict)
   }
 
-  add_line(edit out, summary(verdicts))
+  add_line(edit out, summary(verdicts, request.grace))
   left_out = sittings.count((id, _) => request.wants(id) and not allowances.has(id))
   if left_out > 0 {
     add_line(edit out, "Left out: {left_out.with_noun("sitting", "sittings")} with no allowances.")

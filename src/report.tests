@@ -4,7 +4,7 @@
 // Ann is allowed 6 minutes and 1 of rest for each of `sections`. A row of `rows` is the minutes and
 // seconds past 09:00, and then the section, device, event and detail. The first is line 2 of the
 // log.
-fn report_on(rows: [Str], sections: [Str] = ["essay"]) -> Text {
+fn report_on(rows: [Str], sections: [Str] = ["essay"], grace: Seconds = 0) -> Text {
   var allowances_csv = "student,exam,section,standard_minutes,extra_time,rest_minutes\n"
   for section in sections { allowances_csv.add("ann,bio,{section},4,50%,1\n") }
 
@@ -14,15 +14,15 @@ fn report_on(rows: [Str], sections: [Str] = ["essay"]) -> Text {
   }
 
   policy = Policy { heartbeat_timeout: 3600, late_window: 300 }
-  request = Request { policy, student: none, shows_timeline: false }
+  request = Request { policy, student: none, shows_timeline: false, grace }
   write(allowances.parse(allowances_csv), log.parse(log_csv), request)
 }
 
 const start = "00:00 essay,pc,page,"
 
 // Returns the essay's verdict, and the summary's counts.
-fn verdict_on(rows: [Str]) -> (Text, Text) {
-  lines = report_on(rows).lines().map(line => copy line)
+fn verdict_on(rows: [Str], grace: Seconds = 0) -> (Text, Text) {
+  lines = report_on(rows, grace: grace).lines().map(line => copy line)
   (lines[2], lines[lines.size - 2])
 }
 
@@ -54,6 +54,20 @@ test "a submission after a brief reopening is reported as short" {
     == (
       "  essay: SHORT by 2m 00s, and submitted with a further 0m 15s unused",
       "Sections: 1 short, 0 given, 0 submitted early, 0 undetermined.",
+    )
+}
+
+test "a shortfall is within the grace up to its last second, and then shown in full" {
+  rows: List<Str> = [start, "05:30 essay,,lock,"]
+  expect verdict_on(rows, grace: 30)
+    == (
+      "  essay: short by 0m 30s, within the grace",
+      "Sections: 0 short, 1 within the grace of 30s, 0 given, 0 submitted early, 0 undetermined.",
+    )
+  expect verdict_on(rows, grace: 29)
+    == (
+      "  essay: SHORT by 0m 30s",
+      "Sections: 1 short, 0 within the grace of 29s, 0 given, 0 submitted early, 0 undetermined.",
     )
 }
 
