@@ -152,7 +152,10 @@ fn add_finding(edit out: Text, finding: Finding, timeline: Timeline, grace: Seco
   }
 
   add_readings(edit out, finding.readings)
-  for cutoff in finding.cutoffs { add_cutoff(edit out, cutoff) }
+  for cutoff in finding.cutoffs {
+    if cutoff.needs_follow_up(grace) { add_cutoff(edit out, cutoff) }
+  }
+
   for extension in finding.extensions { add_extension(edit out, extension) }
 }
 

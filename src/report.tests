@@ -160,6 +160,62 @@ test "each cutoff is followed by its own answers and its own ending" {
   expect report.contains(expected)
 }
 
+test "a cutoff within the grace is still listed if an answer arrived just after it" {
+  rows: List<Str> = [
+    start,
+    "05:58 essay,,lock,",
+    "05:59 essay,pc,answer,q1",
+    "10:58 essay,pc,answer,q2",
+    "10:59 essay,pc,answer,q3",
+  ]
+
+  expected = """
+      essay: short by 0m 02s, within the grace
+        Allowed      6m 00s  4m 00s standard + 2m 00s extra
+        Working      5m 58s
+        Rest         0m 00s  of 1m 00s permitted
+        Unavailable  0m 00s
+        Cut off at 2026-05-04 09:05:58 (line 3) with 0m 02s owed.
+          Answer to q1 (line 4) arrived 0m 01s later, within the time owed.
+          Answer to q2 (line 5) arrived 5m 00s later, beyond the time owed.
+          Not listed: 1 answer from after the late window.
+          Never reopened.
+
+    Sections: 0 short, 1 within the grace of 30s
+    """
+  expect report_on(rows, grace: 30).contains(expected)
+}
+
+test "an answer from after the late window doesn't keep a small cutoff in the report" {
+  report = report_on([start, "05:58 essay,,lock,", "10:59 essay,pc,answer,q1"], grace: 30)
+  expect report.contains("    Unavailable  0m 00s\n\nSections")
+}
+
+test "a cutoff's timer is within the grace up to its last second" {
+  rows: List<Str> = [start, "06:00 essay,,timer,30s", "06:00 essay,,lock,"]
+  expect report_on(rows, grace: 29).contains("with 0m 00s owed, and 0m 30s on the timer.")
+  expect not report_on(rows, grace: 30).contains("Cut off")
+}
+
+test "a timer that's too low for a cutoff's line to show doesn't keep it in the report" {
+  rows: List<Str> = [start, "05:58 essay,,timer,5s", "05:58 essay,,lock,"]
+  expect report_on(rows, grace: 1).contains("with 0m 02s owed.")
+  expect not report_on(rows, grace: 2).contains("Cut off")
+}
+
+test "a cutoff that's left out still limits what its reopening offered" {
+  rows: List<Str> = [
+    start,
+    "04:30 essay,,lock,",
+    "05:00 essay,,extension,1",
+    "05:00 essay,,reopen,",
+    "05:45 essay,,submit,",
+  ]
+  report = report_on(rows, grace: 90)
+  expect not report.contains("Cut off")
+  expect report.contains("by 0m 30s, within the grace, and submitted with a further 0m 15s unused")
+}
+
 test "each extension is followed by what became of it" {
   report = report_on([
     start,
