@@ -350,3 +350,93 @@ test "the earliest row in other capitals adds a caution to the report, and chang
 
   expect write(granted, log.parse(log_csv), request) == expected
 }
+
+// Returns the length, such as "1m 30s", that follows `marker` in the line, if that has one.
+fn length_after(line: Str, marker: Str) -> Int? {
+  words = (try line.cut_text(marker).1).split(' ').list()
+  minutes = words[0].cut('m').0.to_int() else panic("a length begins with its minutes")
+  seconds = words[1].cut('s').0.to_int() else panic("a length ends with its seconds")
+  minutes * 60 + seconds
+}
+
+// A slow model of the grace, which edits the text of a report that was written with none.
+fn with_grace_by_hand(report: Str, grace: Int) -> Text {
+  var out = "", short = 0, within = 0, is_leaving_out = false
+  lines = report.lines()
+  for index, line in lines {
+    if not line.starts_with("      ") {
+      is_leaving_out = line.starts_with("    Cut off")
+        and (length_after(line, " with ") else panic("a cutoff says what's owed")) <= grace
+        and (length_after(line, " owed, and ") else 0) <= grace
+        and not lines[index + 1].starts_with("      Answer to")
+    }
+
+    if is_leaving_out { continue }
+
+    var edited = copy line
+    if length_after(line, "SHORT by ") is some(shortfall) {
+      if shortfall > grace {
+        short += 1
+      } else {
+        within += 1
+        (verdict, unused) = line.replace("SHORT", "short").cut(',')
+        edited = "{verdict}, within the grace"
+        if unused is some(rest) { edited.add(",{rest}") }
+      }
+    }
+
+    if line.starts_with("Sections: ") and grace > 0 {
+      counts = "{short} short, {within} within the grace of {grace}s,"
+      edited = line.replace("{short + within} short,", counts)
+    }
+
+    out.add("{edited}\n")
+  }
+
+  out
+}
+
+table Happening | row: Str {
+  page          | "pc,page,"
+  answer        | "pc,answer,q1"
+  lock          | ",lock,"
+  submit        | ",submit,"
+  reopen        | ",reopen,"
+  extension     | ",extension,1"
+  low_timer     | ",timer,4s"
+  timer         | ",timer,40s"
+}
+
+type Offset = Int where 0 <= it <= 720
+data Logged { at: Offset, happening: Happening, is_quiz: Bool }
+
+fn Logged.text(self) -> Text {
+  section = if @is_quiz { "quiz" } else { "essay" }
+  "{(@at / 60).zero_pad(2)}:{(@at % 60).zero_pad(2)} {section},{@happening.row}"
+}
+
+test "the grace rewords small shortfalls, hides small cutoffs, and changes nothing else" (
+  logged: List<Logged>,
+  drawn_grace: Offset,
+) {
+  texts = logged.map(row => row.text())
+  var rows: List<Str> = [start]
+  for text in texts { rows.push(text) }
+  plain = report_on(rows, ["essay", "quiz"])
+
+  // Try each side of every number that the grace is compared with.
+  var graces = Set<Int>.of([drawn_grace])
+  for line in plain.lines() {
+    for marker in ["SHORT by ", ") with ", " owed, and "] {
+      if length_after(line, marker) is some(seconds) and seconds > 0 {
+        graces.extend([seconds - 1, seconds])
+      }
+    }
+  }
+
+  for grace in graces {
+    report = report_on(rows, ["essay", "quiz"], grace)
+    expect report == with_grace_by_hand(plain, grace)
+    expect report.count("Answer to") == plain.count("Answer to")
+  }
+}

@@ -17,6 +17,10 @@ awk 'BEGIN {
 "$PROGRAM" allowances.csv log.csv > report
 test "$(grep -c 'SHORT by 45m 00s' report)" = 1000
 
+"$PROGRAM" allowances.csv log.csv --grace 2700 > report
+grep -qF 'Sections: 0 short, 1000 within the grace of 2700s,' report
+test "$(grep -c 'Cut off' report)" = 0
+
 # The same class, with a reading in place of each of one device's heartbeats. The timer starts 45
 # minutes short, and loses 6 seconds more by each reading.
 awk -F, -v OFS=, '
