@@ -270,3 +270,41 @@ pub fn audit(
     sections.map(section => examine(section, allowances.get(section), events, timeline, policy))
   Audit { timeline, findings, conflicts: conflicts.find(events, miscased_line) }
 }
+
+// No grace hides a cutoff if the log has an answer just after it.
+pub proof fn grace_hides_no_late_answer(
+  allowances: Map<Text, Allowance>,
+  events: [Event],
+  policy: Policy,
+  miscased_line: Int?,
+  grace: Seconds,
+) {
+  require facts.is_in_order(events)
+
+  claim every finding in audit(allowances, events, policy, miscased_line).findings {
+    every cutoff in finding.cutoffs {
+      every answer: Answer {
+        if cutoffs.is_logged(answer, finding.section, events)
+            and cutoffs.is_just_after(answer, cutoff.lock, policy.late_window) {
+          cutoff.needs_follow_up(grace)
+        }
+      }
+    }
+  }
+}
+
+pub proof fn zero_grace_covers_nothing(
+  allowances: Map<Text, Allowance>,
+  events: [Event],
+  policy: Policy,
+  miscased_line: Int?,
+) {
+  require facts.is_in_order(events)
+
+  claim every finding in audit(allowances, events, policy, miscased_line).findings {
+    (every cutoff in finding.cutoffs { cutoff.needs_follow_up(0) })
+      and if finding.verdict is :short(shortfall) | :short_and_submitted(shortfall, _) {
+        shortfall > 0
+      }
+  }
+}

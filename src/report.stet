@@ -52,6 +52,10 @@ fn shortfall_text(shortfall: Int, grace: Seconds) -> Text {
 }
 
 fn verdict_text(verdict: Verdict, grace: Seconds) -> Text {
+  // A section is called SHORT just when its shortfall is more than the grace.
+  claim result.starts_with("SHORT")
+    == (verdict is :short(shortfall) | :short_and_submitted(shortfall, _) and shortfall > grace)
+
   match verdict {
     :given => "the time was given"
     :short(shortfall) => shortfall_text(shortfall, grace)
