@@ -92,3 +92,71 @@ bugs. I saw each one, and none gets a caution. The worst are first.
 **The grace hides less than its ticket asked.** This is the open question in NOTES.md: a cutoff that
 owed 2s stays listed under `--grace 30` if it has a late answer. That includes an answer that came
 0.8s *before* the lock in the same second, which is said to have "arrived 0m 00s later".
+
+## 2027-01-08, a second review, of commit 46b1e70
+No new bug. The cases start from the same sitting as above.
+
+### What I tried
+- 20,000 random, shuffled sittings against my own model of the whole report, written after reading
+  the code. It had what the last model left out, every caution and the guess about a reopening, and
+  also runs of readings, `--timeline`, fractions of a second and mixed offsets. Every line agreed.
+- Rules 13 and 16, against builds from before the timer (8ca0c90) and the grace (bd11d43). On those
+  logs, half of which had no readings, the reports were identical.
+- Line numbers after quoted line breaks, names and answers that imitate the report, a leap second,
+  times before 1970, and Greek and Turkish capitals.
+- 300,000 reported sittings, a 112 MB timeline, 10,000 reopenings on extensions, and 300,000 late
+  answers. None panicked or took over 3 seconds.
+
+### The bug above is still there, and is wider than one device
+ann has 90 minutes for `essay` and 30 for `quiz`. At 09:00:00 her laptop loads the essay and her
+tablet loads the quiz. Each beats until its section locks, the quiz at 10:00 and the essay at 10:30.
+With the essay's row first, the essay is SHORT by 60m and the quiz "was given". With the quiz's
+first, the essay "was given" and the quiz is SHORT by 30m. Two `open` rows in place of the pages do
+the same. The log can't show which is right, so I'd expect a caution, and there's none.
+
+### For the owner to decide
+These too follow README.md and NOTES.md, or fall outside what they promise. I saw each one, and
+none gets a caution unless it says so. The numbers go on from the list above.
+
+**A shortfall can be hidden.**
+
+16. **Reopening a section only so that she can submit erases it.** With no reading, a wrong lock at
+    10:00, a `reopen` at 10:05 and a submission 5 seconds later give `submitted with 29m 55s
+    unused`. The cutoff is listed, but the summary counts nothing as short.
+17. **A lost `reopen` after a submission hides the rest of the sitting.** She submits by mistake at
+    09:10, is let back in at 09:11, and is locked at 10:00. That's SHORT by 31m, with a late answer.
+    Without the `reopen` row it's `submitted with 80m 00s unused`, and her later page, her answers
+    and the lock go unmentioned.
+18. **Heartbeats outweigh a page that never loaded.** If her page fails with `error` at 09:10, and
+    heartbeats stay healthy with no further page or answer, the time "was given". It also was with
+    an `open`, heartbeats and no page at all.
+19. **An extension that's logged again a second later counts twice.** Owed 30m and reopened on one
+    extension of 15, she submits with 5 seconds of it left. The copy gives `15m 05s unused`, and no
+    shortfall. Only a copy in the same second gets the caution.
+20. **Readmitting one device readmits them all.** If her laptop is locked out at 09:10 for good, and
+    her phone from 09:11 to 09:12, the laptop's heartbeats count again, and she's SHORT by only 2m.
+
+**A shortfall can be invented.**
+
+21. **A section with no allowance takes her time.** She opens `formulas` in a second tab at 09:01,
+    both tabs beat, and she first saves her essay at 10:25. The essay is SHORT by 84m.
+22. **An extension can cause one.** With no reading, she's reopened at 10:01 with no limit after a
+    lock at 10:00, and submits at 10:16. That's `15m 00s unused`, but granting her 5 more minutes at
+    10:10 makes it SHORT by 15m.
+23. **A timer that hasn't started is believed.** A reading of `0s` at 08:55, before the opening,
+    makes a submission at 09:40 SHORT by 50m. And if a 30-minute quiz is opened and read at 09:00,
+    but its timer waits for her first page at 09:40, submitting it at 09:50 is SHORT by 20m.
+24. **Locking out a second device locks out the first.** A `lockout` that names only her phone at
+    09:10 gives SHORT by 80m, though her laptop stays healthy.
+25. **Dropped fractions can cost a second.** With a pause from 09:10:00.9 to 09:15:00.1 and a lock
+    at 10:34:59.2, she had exactly 90 minutes, but is SHORT by 1s and cut off.
+
+**The report can leave out the evidence.**
+
+26. **A lockout or a pause can go to a section that she never looked at.** If `quiz` gets an `open`
+    at 09:20, and heartbeats stop during a 30-minute lockout, the essay is SHORT by 30m with just
+    `lockout 1m 00s`. Likewise 9 minutes of her permitted 10-minute rest are called `paused beyond
+    permitted rest`, under the quiz.
+27. **Answers just after a lockout that never ends aren't listed.** She's locked out at 10:00, two
+    answers arrive within 4 seconds, and the lock comes at 10:30. The only trace is a caution that
+    gives the first one's line, and says that the log may lack a readmit.
