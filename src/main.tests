@@ -963,3 +963,152 @@ test "a cutoff with more than the grace on the timer is listed" with scenarios {
     """
   expect_report(allowance_rows, log_rows, stdout, "--grace 30", timeout: 7200)
 }
+
+test "two tabs get a caution, whichever of their rows comes first" with scenarios {
+  allowance_rows = """
+    ann,bio,essay,60,50%,0
+    ann,bio,quiz,60,50%,0
+    bob,bio,essay,60,50%,0
+    bob,bio,quiz,60,50%,0
+    """
+  log_rows = """
+    2026-05-04T09:00:00Z,ann,bio,essay,pc,page,
+    2026-05-04T09:30:00Z,ann,bio,essay,pc,heartbeat,
+    2026-05-04T10:00:00Z,ann,bio,quiz,pc,page,
+    2026-05-04T10:00:00Z,ann,bio,essay,pc,answer,q9
+    2026-05-04T10:00:30Z,ann,bio,essay,pc,heartbeat,
+    2026-05-04T10:30:00Z,ann,bio,essay,pc,heartbeat,
+    2026-05-04T10:30:00Z,ann,bio,quiz,pc,heartbeat,
+    2026-05-04T11:00:00Z,ann,bio,essay,,lock,
+    2026-05-04T11:00:00Z,ann,bio,quiz,,lock,
+    2026-05-04T09:00:00Z,bob,bio,essay,pc,page,
+    2026-05-04T09:30:00Z,bob,bio,essay,pc,heartbeat,
+    2026-05-04T10:00:00Z,bob,bio,essay,pc,answer,q9
+    2026-05-04T10:00:00Z,bob,bio,quiz,pc,page,
+    2026-05-04T10:00:30Z,bob,bio,essay,pc,heartbeat,
+    2026-05-04T10:30:00Z,bob,bio,essay,pc,heartbeat,
+    2026-05-04T10:30:00Z,bob,bio,quiz,pc,heartbeat,
+    2026-05-04T11:00:00Z,bob,bio,essay,,lock,
+    2026-05-04T11:00:00Z,bob,bio,quiz,,lock,
+    """
+  stdout = """
+    ann, bio: 2026-05-04 09:00:00 to 2026-05-04 11:00:00
+      Caution: two or more sections were showing at once for 60m 00s, so that time may be in the wrong section.
+
+      essay: the time was given
+        Allowed       90m 00s  60m 00s standard + 30m 00s extra
+        Working      120m 00s
+        Rest           0m 00s  of 0m 00s permitted
+        Unavailable    0m 00s
+
+      quiz: SHORT by 90m 00s
+        Allowed      90m 00s  60m 00s standard + 30m 00s extra
+        Working       0m 00s
+        Rest          0m 00s  of 0m 00s permitted
+        Unavailable   0m 00s
+        Cut off at 2026-05-04 11:00:00 (line 10) with 90m 00s owed.
+          Never reopened.
+
+    bob, bio: 2026-05-04 09:00:00 to 2026-05-04 11:00:00
+      Caution: two or more sections were showing at once for 59m 30s, so that time may be in the wrong section.
+
+      essay: SHORT by 30m 00s
+        Allowed      90m 00s  60m 00s standard + 30m 00s extra
+        Working      60m 00s
+        Rest          0m 00s  of 0m 00s permitted
+        Unavailable   0m 00s
+        Cut off at 2026-05-04 11:00:00 (line 18) with 30m 00s owed.
+          Never reopened.
+
+      quiz: SHORT by 30m 00s
+        Allowed      90m 00s  60m 00s standard + 30m 00s extra
+        Working      60m 00s
+        Rest          0m 00s  of 0m 00s permitted
+        Unavailable   0m 00s
+        Cut off at 2026-05-04 11:00:00 (line 19) with 30m 00s owed.
+          Never reopened.
+
+    Sections: 3 short, 1 given, 0 submitted early, 0 undetermined.
+    Times are UTC. A device counts as offline 1800s after its last signal.
+
+    """
+  expect_report(allowance_rows, log_rows, stdout, timeout: 1800)
+}
+
+test "two devices get a caution for over a timeout of working time in two sections" with scenarios {
+  allowance_rows = """
+    ann,bio,essay,2,50%,1
+    bob,bio,essay,2,50%,1
+    cat,bio,essay,2,50%,1
+    """
+  log_rows = """
+    2026-05-04T09:00:00Z,ann,bio,essay,pc,page,
+    2026-05-04T09:00:00Z,ann,bio,sheet,tab,page,
+    2026-05-04T09:00:50Z,ann,bio,essay,pc,heartbeat,
+    2026-05-04T09:01:40Z,ann,bio,essay,,lock,
+    2026-05-04T09:00:00Z,bob,bio,essay,pc,page,
+    2026-05-04T09:00:00Z,bob,bio,sheet,tab,page,
+    2026-05-04T09:00:01Z,bob,bio,sheet,tab,heartbeat,
+    2026-05-04T09:00:50Z,bob,bio,essay,pc,heartbeat,
+    2026-05-04T09:01:40Z,bob,bio,essay,,lock,
+    2026-05-04T09:00:00Z,cat,bio,essay,pc,page,
+    2026-05-04T09:00:00Z,cat,bio,sheet,tab,page,
+    2026-05-04T09:00:01Z,cat,bio,sheet,tab,heartbeat,
+    2026-05-04T09:00:10Z,cat,bio,,,pause,
+    2026-05-04T09:00:20Z,cat,bio,,,resume,
+    2026-05-04T09:00:50Z,cat,bio,essay,pc,heartbeat,
+    2026-05-04T09:01:40Z,cat,bio,essay,,lock,
+    """
+  stdout = """
+    ann, bio: 2026-05-04 09:00:00 to 2026-05-04 09:01:40
+
+      essay: SHORT by 2m 20s
+        Allowed      3m 00s  2m 00s standard + 1m 00s extra
+        Working      0m 40s
+        Rest         0m 00s  of 1m 00s permitted
+        Unavailable  0m 00s
+        Cut off at 2026-05-04 09:01:40 (line 5) with 2m 20s owed.
+          Never reopened.
+
+      sheet: UNDETERMINED, as it has no allowance
+        Working      1m 00s
+        Rest         0m 00s
+        Unavailable  0m 00s
+
+    bob, bio: 2026-05-04 09:00:00 to 2026-05-04 09:01:40
+      Caution: two or more sections were showing at once for 1m 01s, so that time may be in the wrong section.
+
+      essay: SHORT by 2m 21s
+        Allowed      3m 00s  2m 00s standard + 1m 00s extra
+        Working      0m 39s
+        Rest         0m 00s  of 1m 00s permitted
+        Unavailable  0m 00s
+        Cut off at 2026-05-04 09:01:40 (line 10) with 2m 21s owed.
+          Never reopened.
+
+      sheet: UNDETERMINED, as it has no allowance
+        Working      1m 01s
+        Rest         0m 00s
+        Unavailable  0m 00s
+
+    cat, bio: 2026-05-04 09:00:00 to 2026-05-04 09:01:40
+
+      essay: SHORT by 2m 21s
+        Allowed      3m 00s  2m 00s standard + 1m 00s extra
+        Working      0m 39s
+        Rest         0m 00s  of 1m 00s permitted
+        Unavailable  0m 00s
+        Cut off at 2026-05-04 09:01:40 (line 17) with 2m 21s owed.
+          Never reopened.
+
+      sheet: UNDETERMINED, as it has no allowance
+        Working      0m 51s
+        Rest         0m 00s
+        Unavailable  0m 10s  paused beyond permitted rest 0m 10s
+
+    Sections: 3 short, 0 given, 0 submitted early, 3 undetermined.
+    Times are UTC. A device counts as offline 60s after its last signal.
+
+    """
+  expect_report(allowance_rows, log_rows, stdout, timeout: 60)
+}
