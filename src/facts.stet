@@ -209,6 +209,37 @@ pub spec fn is_true_to(timeline: Timeline, events: [Event], timeout: Int) -> Boo
   }
 }
 
+// The student could work on two or more sections.
+pub spec fn is_shared(past: [Event], now: Int, timeout: Int) -> Bool {
+  any section: Text, other: Text {
+    section != other
+      and could_work(past, section, now, timeout)
+      and could_work(past, other, now, timeout)
+  }
+}
+
+// Counts, one by one, the sitting's shared seconds before `limit`.
+pub spec fn shared_before(events: [Event], limit: Int, timeout: Int) -> Int {
+  first = events.first() else return 0
+  range_list(first.at, limit).count(now => is_shared(logged_by(events, now), now, timeout))
+}
+
+pub spec fn shared_seconds(events: [Event], timeout: Int) -> Int {
+  shared_before(events, events.last()?.at else 0, timeout)
+}
+
+// The second counts as work on one section, and the student could have been working on another.
+pub spec fn could_be_misplaced(
+  timeline: Timeline,
+  events: [Event],
+  now: Int,
+  timeout: Int,
+) -> Bool {
+  timeline.activity_at(now) is some(activity) and activity.label == :working and any other: Text {
+    activity.section != other and could_work(logged_by(events, now), other, now, timeout)
+  }
+}
+
 // The first event whose index passes the test is on this line.
 pub spec fn is_first(events: [Event], line: Int, passes: fn(Int) -> Bool) -> Bool {
   any index in 0..events.size {

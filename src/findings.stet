@@ -2,6 +2,7 @@
 import ./allowances { Allowance }
 import ./conflicts { Conflict }
 import ./cutoffs { Answer, Cutoff }
+import ./doubts { Doubt }
 import ./events { Event, Seconds }
 import ./extensions { Extension }
 import ./facts
@@ -31,7 +32,12 @@ pub data Finding {
   extensions: List<Extension> = [],
 }
 
-pub data Audit { timeline: Timeline, findings: List<Finding>, conflicts: List<Conflict> }
+pub data Audit {
+  timeline: Timeline,
+  findings: List<Finding>,
+  conflicts: List<Conflict>,
+  doubts: List<Doubt>,
+}
 
 // The part of the allowance that the section's working seconds before `limit` leave uncovered.
 spec fn Finding.owed_at(self, limit: Int, timeline: Timeline) -> Int {
@@ -258,6 +264,7 @@ pub fn audit(
   }
 
   claim result.conflicts == conflicts.find(events, miscased_line)
+  claim result.doubts == doubts.find(events, policy.heartbeat_timeout)
 
   rest = Map.of_pairs(allowances.map((section, allowance) => (section, allowance.rest)))
   timeline = replay.rebuild(events, rest, policy.heartbeat_timeout)
@@ -268,7 +275,31 @@ pub fn audit(
 
   findings =
     sections.map(section => examine(section, allowances.get(section), events, timeline, policy))
-  Audit { timeline, findings, conflicts: conflicts.find(events, miscased_line) }
+  Audit {
+    timeline,
+    findings,
+    conflicts: conflicts.find(events, miscased_line),
+    doubts: doubts.find(events, policy.heartbeat_timeout),
+  }
+}
+
+// If more than a heartbeat timeout of working time could belong to another section, there's a
+// caution.
+pub proof fn misplaced_time_gets_a_caution(
+  allowances: Map<Text, Allowance>,
+  events: [Event],
+  policy: Policy,
+  miscased_line: Int?,
+) {
+  require facts.is_in_order(events) and not events.is_empty()
+
+  timeout = policy.heartbeat_timeout
+
+  claim if audit(allowances, events, policy, miscased_line) returns found {
+    misplaced = range_list(found.timeline.start, found.timeline.end)
+      .count(now => facts.could_be_misplaced(found.timeline, events, now, timeout))
+    if misplaced > timeout { found.doubts.has(:shared_time(misplaced)) }
+  }
 }
 
 // No grace hides a cutoff if the log has an answer just after it.

@@ -5,6 +5,7 @@ import unicode
 import ./allowances { Allowances, SittingId }
 import ./conflicts { Conflict, MissingEvent }
 import ./cutoffs { Cutoff, Lateness }
+import ./doubts { Doubt }
 import ./events { Seconds }
 import ./extensions { Extension, Outcome }
 import ./facts
@@ -194,10 +195,19 @@ fn conflict_text(conflict: Conflict) -> Text {
   }
 }
 
+fn doubt_text(doubt: Doubt) -> Text {
+  match doubt {
+    :shared_time(seconds) => {
+      "two or more sections were showing at once for {length(seconds)}, so that time may be in the wrong section"
+    }
+  }
+}
+
 fn add_sitting(edit out: Text, id: SittingId, audit: Audit, is_logged: Bool, grace: Seconds) {
   period = "{clock(audit.timeline.start)} to {clock(audit.timeline.end)}"
   add_line(edit out, "{id.student}, {id.exam}: {if is_logged { period } else { "not in the log" }}")
   for conflict in audit.conflicts { add_line(edit out, "  Caution: {conflict_text(conflict)}.") }
+  for doubt in audit.doubts { add_line(edit out, "  Caution: {doubt_text(doubt)}.") }
 
   for finding in audit.findings {
     out.add("\n")

@@ -1,0 +1,50 @@
+import ./allowances { Allowance }
+import ./findings { Audit, Policy }
+import ./model { Device, Kind, Section, Short, Step }
+
+// Both sections allow 30 seconds.
+fn audit_of(events: [Event], timeout: Seconds) -> Audit {
+  require events.map(event => event.at).is_sorted()
+
+  allowance = Allowance { standard: 20, extra: 10, rest: 0 }
+  allowances = Map<Text, Allowance>.of_pairs([("essay", allowance), ("quiz", allowance)])
+  findings.audit(allowances, events, Policy { heartbeat_timeout: timeout, late_window: 9 })
+}
+
+fn step(wait: Short, kind: Kind, section: Section = :essay, device: Device = :laptop) -> Step {
+  Step { wait, kind, section, device }
+}
+
+fn expect_order_is_cheap_or_flagged(before: [Step], tied: [Step], after: [Step], timeout: Seconds) {
+  one = audit_of(model.events_of(before + tied + after), timeout)
+  other = audit_of(model.events_of(before + tied.reversed() + after), timeout)
+  is_flagged = [one, other].all(audit => {
+    audit.conflicts.any(conflict => conflict is :tie(_, _))
+      or audit.doubts.any(doubt => doubt is :shared_time(_))
+  })
+
+  for section in Section.all {
+    moved =
+      one.timeline.total(section.name, :working) - other.timeline.total(section.name, :working)
+    expect is_flagged or moved.abs() <= 2 * timeout
+  }
+}
+
+test "swapping any two rows of a second moves at most two timeouts of work without a caution" {
+  set_time_limit(120s)
+  essay_tab = step(1, :heartbeat)
+  tabs: List<Step> = [essay_tab, step(0, :heartbeat, :quiz, each(Device.all))]
+  beats = tabs.first_items(each(1, 2))
+  after = List.filled(12, copy beats).flat_map(round => round)
+  before = [step(0, :page), step(0, :page, :quiz)].first_items(each(0..=2))
+  for first in Kind.all {
+    for second in Kind.all {
+      for section in Section.all {
+        for device in Device.all {
+          tied = [step(0, first), step(0, second, section, device)]
+          expect_order_is_cheap_or_flagged(before, tied, after, timeout: 3)
+        }
+      }
+    }
+  }
+}
