@@ -240,6 +240,11 @@ pub spec fn could_be_misplaced(
   }
 }
 
+pub spec fn misplaced_seconds(timeline: Timeline, events: [Event], timeout: Int) -> Int {
+  range_list(timeline.start, timeline.end)
+    .count(now => could_be_misplaced(timeline, events, now, timeout))
+}
+
 // The first event whose index passes the test is on this line.
 pub spec fn is_first(events: [Event], line: Int, passes: fn(Int) -> Bool) -> Bool {
   any index in 0..events.size {

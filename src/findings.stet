@@ -266,8 +266,18 @@ pub fn audit(
   claim result.conflicts == conflicts.find(events, miscased_line)
   claim result.doubts == doubts.find(events, policy.heartbeat_timeout)
 
+  // If over a heartbeat timeout of working time could belong to another section, there's a caution.
+  claim if not events.is_empty() {
+    misplaced = facts.misplaced_seconds(result.timeline, events, policy.heartbeat_timeout)
+    if misplaced > policy.heartbeat_timeout { result.doubts.has(:shared_time(misplaced)) }
+  }
+
   rest = Map.of_pairs(allowances.map((section, allowance) => (section, allowance.rest)))
   timeline = replay.rebuild(events, rest, policy.heartbeat_timeout)
+  proof if not events.is_empty() {
+    doubts.misplaced_is_shared(timeline, events, policy.heartbeat_timeout)
+  }
+
   var sections = Set.of(allowances.keys())
   for event in events {
     if event.action is :in_section(section, _) { sections.add(section) }
@@ -280,25 +290,6 @@ pub fn audit(
     findings,
     conflicts: conflicts.find(events, miscased_line),
     doubts: doubts.find(events, policy.heartbeat_timeout),
-  }
-}
-
-// If more than a heartbeat timeout of working time could belong to another section, there's a
-// caution.
-pub proof fn misplaced_time_gets_a_caution(
-  allowances: Map<Text, Allowance>,
-  events: [Event],
-  policy: Policy,
-  miscased_line: Int?,
-) {
-  require facts.is_in_order(events) and not events.is_empty()
-
-  timeout = policy.heartbeat_timeout
-
-  claim if audit(allowances, events, policy, miscased_line) returns found {
-    misplaced = range_list(found.timeline.start, found.timeline.end)
-      .count(now => facts.could_be_misplaced(found.timeline, events, now, timeout))
-    if misplaced > timeout { found.doubts.has(:shared_time(misplaced)) }
   }
 }
 

@@ -108,6 +108,20 @@ pub fn State.current_section(self, now: Second) -> Text? {
     else @open_sections.last()
 }
 
+// Says whether the student could be working on two or more sections.
+pub fn State.is_shared(self, now: Second) -> Bool {
+  claim result == @allows_two(now)
+
+  if @is_paused or @is_locked_out { return false }
+  current = @current_section(now) else return false
+  @signals.any(signal => {
+    signal.section != current
+      and signal.is_healthy
+      and now < signal.expires
+      and @open_sections.has(signal.section)
+  })
+}
+
 // Labels a second of an open section.
 pub fn State.label(self, now: Second, section: Str, has_rest_left: Bool) -> Label {
   claim (result == :working)

@@ -10,6 +10,12 @@ pub spec fn State.shows(self, device: Str, section: Str, now: Int) -> Bool {
   }
 }
 
+pub spec fn State.allows_two(self, now: Int) -> Bool {
+  any section: Text, other: Text {
+    section != other and @allows_work(section, now) and @allows_work(other, now)
+  }
+}
+
 // The state agrees with the events so far about every second from `since` on.
 pub spec fn State.reflects(self, past: [Event], since: Int) -> Bool {
   opaque
@@ -149,7 +155,13 @@ pub proof fn explains_as_log_does(
 
   claim facts.bears_out(past, activity, now, state.heartbeat_timeout)
 
-  prove every section: Text {
+  allows_as_log_does(state, past, since, now)
+}
+
+pub proof fn allows_as_log_does(state: State, past: [Event], since: Int, now: Int) {
+  require state.reflects(past, since) and since <= now
+
+  claim every section: Text {
     state.allows_work(section, now) == facts.could_work(past, section, now, state.heartbeat_timeout)
   } by {
     prove every signal in state.signals {
