@@ -659,6 +659,7 @@ test "a cutoff's timer carries over to its reopening" with scenarios {
     """
   stdout = """
     ann, bio: 2026-05-04 09:00:00 to 2026-05-04 10:05:50
+      Caution: line 7 reopens a section after a cutoff, and the log doesn't show how much time that offered.
 
       essay: SHORT by 25m 00s, and submitted with a further 0m 10s unused
         Allowed      90m 00s  60m 00s standard + 30m 00s extra
@@ -1111,4 +1112,129 @@ test "two devices get a caution for over a timeout of working time in two sectio
 
     """
   expect_report(allowance_rows, log_rows, stdout, timeout: 60)
+}
+
+test "a submission after a cutoff gets a caution, unless a reading shows what was offered"
+    with scenarios {
+  allowance_rows = """
+    ann,bio,essay,60,50%,0
+    bob,bio,essay,60,50%,0
+    cat,bio,essay,60,50%,0
+    dan,bio,essay,60,50%,0
+    """
+  log_rows = """
+    2026-05-04T09:00:00Z,ann,bio,essay,pc,page,
+    2026-05-04T10:00:00Z,ann,bio,essay,,lock,
+    2026-05-04T10:05:00Z,ann,bio,essay,,reopen,
+    2026-05-04T10:05:05Z,ann,bio,essay,,submit,
+    2026-05-04T09:00:00Z,bob,bio,essay,pc,page,
+    2026-05-04T09:00:00Z,bob,bio,essay,,timer,90m
+    2026-05-04T10:00:00Z,bob,bio,essay,,lock,
+    2026-05-04T10:01:00Z,bob,bio,essay,,extension,5
+    2026-05-04T10:01:00Z,bob,bio,essay,,reopen,
+    2026-05-04T10:05:55Z,bob,bio,essay,,submit,
+    2026-05-04T09:00:00Z,cat,bio,essay,pc,page,
+    2026-05-04T10:00:00Z,cat,bio,essay,,lock,
+    2026-05-04T10:01:00Z,cat,bio,essay,,timer,5m
+    2026-05-04T10:01:00Z,cat,bio,essay,,reopen,
+    2026-05-04T10:05:55Z,cat,bio,essay,,submit,
+    2026-05-04T09:00:00Z,dan,bio,essay,pc,page,
+    2026-05-04T10:00:00Z,dan,bio,essay,,lock,
+    2026-05-04T10:05:00Z,dan,bio,essay,,reopen,
+    2026-05-04T10:35:00Z,dan,bio,essay,,submit,
+    """
+  stdout = """
+    ann, bio: 2026-05-04 09:00:00 to 2026-05-04 10:05:05
+      Caution: line 4 reopens a section after a cutoff, and the log doesn't show how much time that offered.
+
+      essay: submitted with 29m 55s unused
+        Allowed      90m 00s  60m 00s standard + 30m 00s extra
+        Working      60m 05s
+        Rest          0m 00s  of 0m 00s permitted
+        Unavailable   0m 00s
+        Cut off at 2026-05-04 10:00:00 (line 3) with 30m 00s owed.
+          Reopened at 2026-05-04 10:05:00.
+
+    bob, bio: 2026-05-04 09:00:00 to 2026-05-04 10:05:55
+      Caution: line 10 reopens a section after a cutoff, and the log doesn't show how much time that offered.
+
+      essay: submitted with 25m 05s unused
+        Allowed      90m 00s  60m 00s standard + 30m 00s extra
+        Working      64m 55s
+        Rest          0m 00s  of 0m 00s permitted
+        Unavailable   0m 00s
+        Timer first read 90m 00s at 2026-05-04 09:00:00 (line 7), as expected.
+        Cut off at 2026-05-04 10:00:00 (line 8) with 30m 00s owed, and 30m 00s on the timer.
+          Reopened at 2026-05-04 10:01:00.
+        Extension of 5m 00s at 2026-05-04 10:01:00 (line 9).
+          The section had closed, but it reopened.
+
+    cat, bio: 2026-05-04 09:00:00 to 2026-05-04 10:05:55
+
+      essay: SHORT by 25m 00s, and submitted with a further 0m 05s unused
+        Allowed      90m 00s  60m 00s standard + 30m 00s extra
+        Working      64m 55s
+        Rest          0m 00s  of 0m 00s permitted
+        Unavailable   0m 00s
+        Timer first read 5m 00s at 2026-05-04 10:01:00 (line 14), 25m 00s less than expected.
+        Cut off at 2026-05-04 10:00:00 (line 13) with 30m 00s owed.
+          Reopened at 2026-05-04 10:01:00.
+
+    dan, bio: 2026-05-04 09:00:00 to 2026-05-04 10:35:00
+
+      essay: the time was given
+        Allowed      90m 00s  60m 00s standard + 30m 00s extra
+        Working      90m 00s
+        Rest          0m 00s  of 0m 00s permitted
+        Unavailable   0m 00s
+        Cut off at 2026-05-04 10:00:00 (line 18) with 30m 00s owed.
+          Reopened at 2026-05-04 10:05:00.
+
+    Sections: 1 short, 1 given, 2 submitted early, 0 undetermined.
+    Times are UTC. A device counts as offline 7200s after its last signal.
+
+    """
+  expect_report(allowance_rows, log_rows, stdout, timeout: 7200)
+}
+
+test "a cutoff that the grace hides still gets the caution for its reopening" with scenarios {
+  allowance_rows = """
+    ann,bio,essay,60,50%,0
+    bob,bio,essay,60,50%,0
+    """
+  log_rows = """
+    2026-05-04T09:00:00Z,ann,bio,essay,pc,page,
+    2026-05-04T10:29:50Z,ann,bio,essay,,lock,
+    2026-05-04T10:31:00Z,ann,bio,essay,,reopen,
+    2026-05-04T10:31:04Z,ann,bio,essay,,submit,
+    2026-05-04T09:00:00Z,bob,bio,essay,pc,page,
+    2026-05-04T10:29:58Z,bob,bio,essay,,lock,
+    2026-05-04T10:29:59Z,bob,bio,essay,pc,answer,q7
+    """
+  stdout = """
+    ann, bio: 2026-05-04 09:00:00 to 2026-05-04 10:31:04
+      Caution: line 4 reopens a section after a cutoff, and the log doesn't show how much time that offered.
+
+      essay: submitted with 0m 06s unused
+        Allowed      90m 00s  60m 00s standard + 30m 00s extra
+        Working      89m 54s
+        Rest          0m 00s  of 0m 00s permitted
+        Unavailable   0m 00s
+
+    bob, bio: 2026-05-04 09:00:00 to 2026-05-04 10:29:59
+
+      essay: short by 0m 02s, within the grace
+        Allowed      90m 00s  60m 00s standard + 30m 00s extra
+        Working      89m 58s
+        Rest          0m 00s  of 0m 00s permitted
+        Unavailable   0m 00s
+        Cut off at 2026-05-04 10:29:58 (line 7) with 0m 02s owed.
+          Answer to q7 (line 8) arrived 0m 01s later, within the time owed.
+          Never reopened.
+
+    Sections: 0 short, 1 within the grace of 30s, 0 given, 1 submitted early, 0 undetermined.
+    Times are UTC. A device counts as offline 7200s after its last signal.
+
+    """
+  expect_report(allowance_rows, log_rows, stdout, "--grace 30", timeout: 7200)
 }
