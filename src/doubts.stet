@@ -3,13 +3,14 @@ part proofs/doubts
 
 import ./events { Event, Seconds }
 import ./facts { is_in_order }
+import ./findings { Finding }
 import ./state { State, allows_as_log_does, keeps_reflecting }
 import ./timeline { Timeline }
 
-pub type Doubt = | shared_time(seconds: Int)
+pub type Doubt = shared_time(seconds: Int) | unread_reopening(line: Int)
 
 // The events are a whole sitting's, in time order.
-pub fn find(events: [Event], timeout: Seconds) -> List<Doubt> {
+pub fn find(events: [Event], _findings: [Finding], timeout: Seconds) -> List<Doubt> {
   proved require is_in_order(events)
 
   claim every seconds: Int {

@@ -144,6 +144,15 @@ spec fn Finding.has_exact_extensions(self, events: [Event]) -> Bool {
   }
 }
 
+// It calls time unused after a cutoff, with no reading in or after the second of its reopening.
+pub spec fn Finding.guesses_unused_time(self, events: [Event]) -> Bool {
+  @verdict is :submitted(_) | :short_and_submitted(_, _) and any cutoff in @cutoffs {
+    cutoff.lock.reopened_at is some(reopened_at) and every event in events {
+      event.at < reopened_at or facts.reading_of(event, @section) is none
+    }
+  }
+}
+
 // Returns how much of the allowance a student who submitted could have had, if the log doesn't show
 // the timer. That's taken to be all of it, unless each reopening since the last cutoff came with
 // an extension, and together those were shorter than the time owed.
@@ -264,12 +273,18 @@ pub fn audit(
   }
 
   claim result.conflicts == conflicts.find(events, miscased_line)
-  claim result.doubts == doubts.find(events, policy.heartbeat_timeout)
+  claim result.doubts == doubts.find(events, result.findings, policy.heartbeat_timeout)
 
   // If over a heartbeat timeout of working time could belong to another section, there's a caution.
   claim if not events.is_empty() {
     misplaced = facts.misplaced_seconds(result.timeline, events, policy.heartbeat_timeout)
     if misplaced > policy.heartbeat_timeout { result.doubts.has(:shared_time(misplaced)) }
+  }
+
+  claim every finding in result.findings {
+    if finding.guesses_unused_time(events) {
+      any doubt in result.doubts { doubt is :unread_reopening(_) }
+    }
   }
 
   rest = Map.of_pairs(allowances.map((section, allowance) => (section, allowance.rest)))
@@ -289,7 +304,7 @@ pub fn audit(
     timeline,
     findings,
     conflicts: conflicts.find(events, miscased_line),
-    doubts: doubts.find(events, policy.heartbeat_timeout),
+    doubts: doubts.find(events, findings, policy.heartbeat_timeout),
   }
 }
 

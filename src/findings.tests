@@ -285,8 +285,10 @@ fn expect_findings_of_model(steps: [Step], extra: Short, rest: Short, window: Sh
   ])
 
   seconds = model.seconds_of(events, rest, 9)
+  var unread_lines = List<Int>()
   expected = allowances.map((section, allowance) => {
     sitting = Sitting(events, seconds, section, allowance.standard + allowance.extra)
+    if sitting.unread_reopening() is some(line) { unread_lines.push(line) }
     Finding {
       section,
       allowance,
@@ -298,7 +300,10 @@ fn expect_findings_of_model(steps: [Step], extra: Short, rest: Short, window: Sh
   })
 
   policy = Policy { heartbeat_timeout: 9, late_window: window }
-  expect audit(allowances, events, policy).findings == expected
+  found = audit(allowances, events, policy)
+  expect found.findings == expected
+  expect found.doubts.filter(doubt => doubt is :unread_reopening(_))
+    == unread_lines.sorted().first_items(1).map(line => Doubt.unread_reopening(line))
 }
 
 test "verdicts, readings, late answers and extensions match the model's" (

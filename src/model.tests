@@ -326,3 +326,17 @@ pub fn Sitting.verdict(self) -> Verdict {
 
   :submitted(missing)
 }
+
+// Returns the line of the reopening that ended the last cutoff, if the section ends in a submission
+// with time missing, and has no reading from the second of the one through that of the other.
+pub fn Sitting.unread_reopening(self) -> Int? {
+  lock = (try @cutoffs(window: 0).last()).lock
+  ending = @closures().last() else panic("a cutoff is a closure")
+  if ending.ending != :submitted or ending.reopened_at is not none { return none }
+  if @owed_at(@start + @seconds.size) <= 0 { return none }
+
+  reopening = @log.first_where(entry => entry.line > lock.line and entry.action is :reopen)
+    else panic("it closed again")
+  is_read = @log.any(entry => entry.action is :timer(_) and reopening.at <= entry.at <= ending.at)
+  if is_read { none } else { reopening.line }
+}

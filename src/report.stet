@@ -200,6 +200,9 @@ fn doubt_text(doubt: Doubt) -> Text {
     :shared_time(seconds) => {
       "two or more sections were showing at once for {length(seconds)}, so that time may be in the wrong section"
     }
+    :unread_reopening(line) => {
+      "line {line} reopens a section after a cutoff, and the log doesn't show how much time that offered"
+    }
   }
 }
 
