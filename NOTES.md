@@ -29,6 +29,8 @@
 16. With no grace, or a grace of 0, the report is what it would be if the program knew nothing of a
     grace.
 17. If more than a heartbeat timeout of my working time could belong to another section, I'm warned.
+18. If time is called unused after my cutoff, with no reading in or after its reopening's second, I'm
+    warned.
 
 ## Other rules that a user would notice
 - A sitting is one student's events for one exam, so a retake needs its own exam name.

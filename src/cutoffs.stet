@@ -97,6 +97,14 @@ pub fn find(
     }
   }
 
+  claim if every first in 0..closures.size, second in first..closures.size {
+    closures[first].reopens_no_later_than(closures[second])
+  } {
+    every cutoff in result {
+      result.last() is some(last) and cutoff.lock.reopens_no_later_than(last.lock)
+    }
+  }
+
   closures.filter_map(closure => {
     owed = max(allowed - timeline.total_before(closure.at, section, :working), 0)
     on_timer = if timer.left_at(closure.at) is some(left) and left > tolerance {

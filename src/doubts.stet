@@ -1,16 +1,17 @@
 // Questions that the log can't settle, though a verdict depends on them. Each gets a caution.
 part proofs/doubts
 
-import ./events { Event, Seconds }
+import ./events { Action, Event, Seconds }
 import ./facts { is_in_order }
 import ./findings { Finding }
+import ./history { History }
 import ./state { State, allows_as_log_does, keeps_reflecting }
 import ./timeline { Timeline }
 
 pub type Doubt = shared_time(seconds: Int) | unread_reopening(line: Int)
 
 // The events are a whole sitting's, in time order.
-pub fn find(events: [Event], _findings: [Finding], timeout: Seconds) -> List<Doubt> {
+pub fn find(events: [Event], findings: [Finding], timeout: Seconds) -> List<Doubt> {
   proved require is_in_order(events)
 
   claim every seconds: Int {
@@ -18,9 +19,19 @@ pub fn find(events: [Event], _findings: [Finding], timeout: Seconds) -> List<Dou
       == (seconds == facts.shared_seconds(events, timeout) and seconds > timeout)
   }
 
+  claim every finding in findings {
+    if finding.cutoffs_reopen_in_order() and finding.guesses_unused_time(events) {
+      any doubt in result { doubt is :unread_reopening(_) }
+    }
+  }
+
   var found = List<Doubt>()
   shared = shared_seconds(events, timeout)
   if shared > timeout { found.push(:shared_time(shared)) }
+  if findings.filter_map(finding => unread_reopening(finding, events)).min() is some(index) {
+    found.push(:unread_reopening(events[index].line))
+  }
+
   found
 }
 
@@ -53,4 +64,28 @@ fn shared_seconds(events: [Event], timeout: Seconds) -> Int {
   }
 
   seconds
+}
+
+// Returns the index of the reopening that ended the section's last cutoff, if the section was then
+// submitted with time missing, and no reading shows how much that reopening offered.
+fn unread_reopening(finding: Finding, events: [Event]) -> Int? {
+  claim if finding.cutoffs_reopen_in_order() and finding.guesses_unused_time(events) {
+    result is not none
+  }
+
+  if finding.verdict is not :submitted(_) | :short_and_submitted(_, _) { return none }
+  lock = (try finding.cutoffs.last()).lock
+  reopened_at = lock.reopened_at else panic("a submission closed it later")
+  submission = History(events, finding.section).final_closure() else panic("it was submitted")
+  is_read = events.any(event => {
+    event.action is :in_section(name, :timer(_))
+      and name == finding.section
+      and reopened_at <= event.at <= submission.at
+  })
+
+  if is_read { return none }
+  locked = events.find_where(event => event.line == lock.line) else panic("the lock is an event")
+  reopening = Action.in_section(finding.section, :reopen)
+  locked
+    + (events[locked..].find_where(event => event.action == reopening) else panic("it reopened"))
 }

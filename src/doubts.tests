@@ -15,6 +15,9 @@ fn step(wait: Short, kind: Kind, section: Section = :essay, device: Device = :la
   Step { wait, kind, section, device }
 }
 
+// The first step is on line 0.
+fn doubts_in(steps: [Step]) -> List<Doubt> { audit_of(model.events_of(steps), timeout: 3).doubts }
+
 fn expect_order_is_cheap_or_flagged(before: [Step], tied: [Step], after: [Step], timeout: Seconds) {
   one = audit_of(model.events_of(before + tied + after), timeout)
   other = audit_of(model.events_of(before + tied.reversed() + after), timeout)
@@ -47,4 +50,19 @@ test "swapping any two rows of a second moves at most two timeouts of work witho
       }
     }
   }
+}
+
+test "of two unread reopenings the earlier is named, and each section needs its own reading" {
+  steps = [
+    step(0, :lock),
+    step(0, :lock, :quiz),
+    step(1, :reopen, :quiz),
+    step(0, :reopen),
+    step(1, :submit),
+    step(0, :submit, :quiz),
+  ]
+
+  expect doubts_in(steps) == [:unread_reopening(2)]
+  expect doubts_in(steps + [step(0, :timer, :quiz)]) == [:unread_reopening(3)]
+  expect doubts_in(steps + [step(1, :timer, :quiz)]) == [:unread_reopening(2)]
 }

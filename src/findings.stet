@@ -144,6 +144,12 @@ spec fn Finding.has_exact_extensions(self, events: [Event]) -> Bool {
   }
 }
 
+pub spec fn Finding.cutoffs_reopen_in_order(self) -> Bool {
+  every cutoff in @cutoffs {
+    @cutoffs.last() is some(last) and cutoff.lock.reopens_no_later_than(last.lock)
+  }
+}
+
 // It calls time unused after a cutoff, with no reading in or after the second of its reopening.
 pub spec fn Finding.guesses_unused_time(self, events: [Event]) -> Bool {
   @verdict is :submitted(_) | :short_and_submitted(_, _) and any cutoff in @cutoffs {
@@ -223,9 +229,11 @@ fn examine(
   claim result.has_exact_cutoffs(events, timeline)
   claim result.has_exact_late_answers(events, policy.late_window)
   claim result.has_exact_extensions(events)
+  claim result.cutoffs_reopen_in_order()
 
   var finding = Finding { section, allowance, verdict: :no_allowance }
   history = History(events, section)
+  proof facts.closures_reopen_in_order(events, events.size, section)
   finding.extensions = extensions.find(section, events, history)
   allowed = allowance?.allowed() else return finding
 
@@ -318,12 +326,14 @@ pub proof fn grace_hides_no_late_answer(
 ) {
   require facts.is_in_order(events)
 
-  claim every finding in audit(allowances, events, policy, miscased_line).findings {
-    every cutoff in finding.cutoffs {
-      every answer: Answer {
-        if cutoffs.is_logged(answer, finding.section, events)
-            and cutoffs.is_just_after(answer, cutoff.lock, policy.late_window) {
-          cutoff.needs_follow_up(grace)
+  claim if audit(allowances, events, policy, miscased_line) returns found {
+    every finding in found.findings {
+      every cutoff in finding.cutoffs {
+        every answer: Answer {
+          if cutoffs.is_logged(answer, finding.section, events)
+              and cutoffs.is_just_after(answer, cutoff.lock, policy.late_window) {
+            cutoff.needs_follow_up(grace)
+          }
         }
       }
     }
@@ -338,10 +348,12 @@ pub proof fn zero_grace_covers_nothing(
 ) {
   require facts.is_in_order(events)
 
-  claim every finding in audit(allowances, events, policy, miscased_line).findings {
-    (every cutoff in finding.cutoffs { cutoff.needs_follow_up(0) })
-      and if finding.verdict is :short(shortfall) | :short_and_submitted(shortfall, _) {
-        shortfall > 0
-      }
+  claim if audit(allowances, events, policy, miscased_line) returns found {
+    every finding in found.findings {
+      (every cutoff in finding.cutoffs { cutoff.needs_follow_up(0) })
+        and if finding.verdict is :short(shortfall) | :short_and_submitted(shortfall, _) {
+          shortfall > 0
+        }
+    }
   }
 }

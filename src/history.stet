@@ -13,6 +13,11 @@ pub fn Closure.includes(self, second: Second) -> Bool {
   @at <= second and if @reopened_at is some(reopened) { second <= reopened } else { true }
 }
 
+pub spec fn Closure.reopens_no_later_than(self, other: Closure) -> Bool {
+  later = other.reopened_at else return true
+  @reopened_at is some(at) and at <= later
+}
+
 pub type History { pub readonly phase: Phase = :waiting, pub readonly closures: List<Closure> = [] }
 
 // The events are a whole sitting's, in time order.

@@ -50,11 +50,16 @@ test "a submission after a brief reopening is reported as short" {
     "04:00 essay,,reopen,",
     "04:45 essay,,submit,",
   ]
-  expect verdict_on(rows)
-    == (
-      "  essay: SHORT by 2m 00s, and submitted with a further 0m 15s unused",
-      "Sections: 1 short, 0 given, 0 submitted early, 0 undetermined.",
-    )
+  expected = """
+    ann, bio: 2026-05-04 09:00:00 to 2026-05-04 09:04:45
+      Caution: line 5 reopens a section after a cutoff, and the log doesn't show how much time that offered.
+
+      essay: SHORT by 2m 00s, and submitted with a further 0m 15s unused
+
+    """
+  report = report_on(rows)
+  expect report.starts_with(expected)
+  expect report.contains("\nSections: 1 short, 0 given, 0 submitted early, 0 undetermined.\n")
 }
 
 test "a shortfall is within the grace up to its last second, and then shown in full" {
@@ -284,6 +289,7 @@ test "an extension that's logged twice gets a caution" {
 
   expected = """
       Caution: line 6 repeats the extension on line 4, and may be only a copy.
+      Caution: line 5 reopens a section after a cutoff, and the log doesn't show how much time that offered.
 
       essay: submitted with 1m 10s unused
     """

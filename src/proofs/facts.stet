@@ -37,3 +37,41 @@ pub proof fn phase_after_one_more(events: [Event], index: Int, section: Str) {
     == (closes(events[index], section)
       or (is_closed(events[..index], section) and not reopens(events[index], section)))
 }
+
+proof fn next_reopening_is_no_later(events: [Event], from: Int, later: Int, section: Str) {
+  require is_in_order(events) and 0 <= from <= later
+  decreases events.size - from
+
+  claim if next_reopening(events, later, section) is some(limit) {
+    from < events.size
+      and next_reopening(events, from, section) is some(at)
+      and events[from].at <= at <= limit
+  }
+
+  if from < events.size {
+    next_reopening_is_no_later(events, from + 1, max(from + 1, later), section)
+  }
+}
+
+pub proof fn closures_reopen_in_order(events: [Event], count: Int, section: Str) {
+  require is_in_order(events)
+  decreases count
+
+  found = closures(events, count, section)
+
+  claim every first in 0..found.size, second in first..found.size {
+    found[first].reopens_no_later_than(found[second])
+  }
+
+  if count > 0 {
+    closures_reopen_in_order(events, count - 1, section)
+    prove every index in 0..count {
+      if closure_at(events, index, section) is some(earlier)
+          and closure_at(events, count - 1, section) is some(last) {
+        earlier.reopens_no_later_than(last)
+      }
+    } by {
+      next_reopening_is_no_later(events, index + 1, count, section)
+    }
+  }
+}
