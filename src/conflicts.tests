@@ -1,4 +1,5 @@
 import ./events { Action, SectionAction }
+import ./ordinary { Part, Parts, complete_log, timed }
 
 fn conflicts_in(actions: [Action]) -> List<Conflict> {
   find(List.filled_by(actions.size, at => Event { at, line: at + 1, action: actions[at] }))
@@ -43,70 +44,6 @@ test "an extension is a repeat only for the same section, length and second" {
   ]
   expect conflicts_at_once([extension] + others + [extension]) == [:repeat(4, 1)]
   expect conflicts_in([extension, extension]).is_empty()
-}
-
-table Wait   | seconds: Int {
-  no_time    | 0
-  a_second   | 1
-  four_hours | 14_400
-}
-
-// `pause` and `lockout` each begin one, or end the one that's in force.
-type Doing = pause | lockout | think | answer | disconnect | get_cut_off | read_timer
-
-// One section of an ordinary sitting. The break before it can be of any length.
-data Part {
-  break_length: u16,
-  has_waiting_room: Bool,
-  logs_opening: Bool,
-  doings: List<(Wait, Doing)>,
-  is_submitted: Bool,
-}
-
-type Parts = List<Part> where it.size <= 3
-
-fn complete_log(parts: Parts) -> List<Event> {
-  var rows = List<(Int, Action)>(), is_paused = false, is_locked_out = false
-  for number, part in parts {
-    section = "part {number}"
-    heartbeat = Action.in_section(section, :heartbeat("pc", true))
-    if part.has_waiting_room { rows.push((part.break_length, heartbeat)) }
-    opening: SectionAction = if part.logs_opening { :open } else { :page("pc", true) }
-    rows.push((part.break_length, :in_section(section, opening)))
-    for (wait, doing) in part.doings {
-      if doing == :pause { is_paused = not is_paused }
-      if doing == :lockout { is_locked_out = not is_locked_out }
-      action: Action = match doing {
-        :pause => if is_paused { :pause } else { :resume }
-        :lockout => if is_locked_out { :lockout } else { :readmit }
-        :answer if not is_paused and not is_locked_out => :in_section(section, :answer("pc", "q"))
-        :think | :answer => heartbeat
-        :disconnect => :disconnect("pc")
-        :read_timer => :in_section(section, :timer(60))
-        :get_cut_off => :in_section(section, :lock)
-      }
-
-      rows.push((wait.seconds, action))
-      if doing == :get_cut_off {
-        rows.push((part.break_length, :in_section(section, :reopen)))
-      }
-    }
-
-    rows.push((1, :in_section(section, if part.is_submitted { :submit } else { :lock })))
-  }
-
-  timed(rows)
-}
-
-// Each row gives the seconds since the one before it. The first is on line 1.
-fn timed(rows: [(Int, Action)]) -> List<Event> {
-  var events = List<Event>(), at = 0
-  for (wait, action) in rows {
-    at += wait
-    events.push(Event { at, line: events.size + 1, action })
-  }
-
-  events
 }
 
 test "an ordinary sitting shows no sign of damage, even with every row repeated" (parts: Parts) {
@@ -155,7 +92,7 @@ test "a retake gets a caution, wherever in a section the first try broke off" (
   for count in 1..first_try.size {
     last = first_try[count - 1]
     is_waiting = count == 1 and part.has_waiting_room
-    if is_waiting or last.action is :in_section(_, :lock) { continue }
+    if is_waiting or last.action is :in_section(_, :lock | :submit) { continue }
 
     start = last.at + 14_401 + delay
     second_try = complete_log([retake])

@@ -1,6 +1,7 @@
 import ./allowances { Allowance }
 import ./findings { Audit, Policy }
 import ./model { Device, Kind, Section, Short, Step }
+import ./ordinary { Parts, complete_log }
 
 // Both sections allow 30 seconds.
 fn audit_of(events: [Event], timeout: Seconds) -> Audit {
@@ -17,6 +18,16 @@ fn step(wait: Short, kind: Kind, section: Section = :essay, device: Device = :la
 
 // The first step is on line 0.
 fn doubts_in(steps: [Step]) -> List<Doubt> { audit_of(model.events_of(steps), timeout: 3).doubts }
+
+// The sections of an ordinary sitting have no allowances here, and so no cutoffs.
+test "an ordinary sitting raises no doubt, even with every row repeated" (parts: Parts) {
+  events = complete_log(parts)
+  logged_twice = events.flat_map(event => [event, event])
+  exported_twice = (events + events).sorted_by(event => event.at)
+  for log in [events, logged_twice, exported_twice] {
+    expect audit_of(log, timeout: 60).doubts.is_empty()
+  }
+}
 
 fn expect_order_is_cheap_or_flagged(before: [Step], tied: [Step], after: [Step], timeout: Seconds) {
   one = audit_of(model.events_of(before + tied + after), timeout)
