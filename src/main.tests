@@ -1238,3 +1238,75 @@ test "a cutoff that the grace hides still gets the caution for its reopening" wi
     """
   expect_report(allowance_rows, log_rows, stdout, "--grace 30", timeout: 7200)
 }
+
+test "an answer in a later second than its section's submission gets a caution" with scenarios {
+  allowance_rows = """
+    ann,bio,essay,60,50%,0
+    bob,bio,essay,60,50%,0
+    cat,bio,essay,60,50%,0
+    dan,bio,essay,60,50%,0
+    """
+  log_rows = """
+    2026-05-04T09:00:00Z,ann,bio,essay,pc,page,
+    2026-05-04T09:10:00Z,ann,bio,essay,,submit,
+    2026-05-04T09:11:00Z,ann,bio,essay,pc,page,
+    2026-05-04T09:30:00Z,ann,bio,essay,pc,answer,q1
+    2026-05-04T10:00:00Z,ann,bio,essay,,lock,
+    2026-05-04T10:00:02Z,ann,bio,essay,pc,answer,q2
+    2026-05-04T09:00:00Z,bob,bio,essay,pc,page,
+    2026-05-04T09:00:00Z,bob,bio,essay,,timer,60m
+    2026-05-04T10:00:00Z,bob,bio,essay,,submit,
+    2026-05-04T10:00:01Z,bob,bio,essay,pc,answer,q7
+    2026-05-04T09:00:00Z,cat,bio,essay,pc,page,
+    2026-05-04T10:00:00Z,cat,bio,essay,,submit,
+    2026-05-04T10:00:00Z,cat,bio,essay,pc,answer,q7
+    2026-05-04T09:00:00Z,dan,bio,essay,pc,page,
+    2026-05-04T10:00:00Z,dan,bio,essay,,lock,
+    2026-05-04T10:00:01Z,dan,bio,essay,,submit,
+    2026-05-04T10:00:02Z,dan,bio,essay,pc,answer,q7
+    """
+  stdout = """
+    ann, bio: 2026-05-04 09:00:00 to 2026-05-04 10:00:02
+      Caution: line 5 is an answer after its section was submitted, so it may be lost, or the log may lack a reopen.
+
+      essay: submitted with 80m 00s unused
+        Allowed      90m 00s  60m 00s standard + 30m 00s extra
+        Working      10m 00s
+        Rest          0m 00s  of 0m 00s permitted
+        Unavailable   0m 00s
+
+    bob, bio: 2026-05-04 09:00:00 to 2026-05-04 10:00:01
+      Caution: line 11 is an answer after its section was submitted, so it may be lost, or the log may lack a reopen.
+
+      essay: SHORT by 30m 00s, and submitted with a further 0m 00s unused
+        Allowed      90m 00s  60m 00s standard + 30m 00s extra
+        Working      60m 00s
+        Rest          0m 00s  of 0m 00s permitted
+        Unavailable   0m 00s
+        Timer first read 60m 00s at 2026-05-04 09:00:00 (line 9), 30m 00s less than expected.
+
+    cat, bio: 2026-05-04 09:00:00 to 2026-05-04 10:00:00
+
+      essay: submitted with 30m 00s unused
+        Allowed      90m 00s  60m 00s standard + 30m 00s extra
+        Working      60m 00s
+        Rest          0m 00s  of 0m 00s permitted
+        Unavailable   0m 00s
+
+    dan, bio: 2026-05-04 09:00:00 to 2026-05-04 10:00:02
+
+      essay: SHORT by 30m 00s
+        Allowed      90m 00s  60m 00s standard + 30m 00s extra
+        Working      60m 00s
+        Rest          0m 00s  of 0m 00s permitted
+        Unavailable   0m 00s
+        Cut off at 2026-05-04 10:00:00 (line 16) with 30m 00s owed.
+          Answer to q7 (line 18) arrived 0m 02s later, within the time owed.
+          Never reopened.
+
+    Sections: 2 short, 0 given, 2 submitted early, 0 undetermined.
+    Times are UTC. A device counts as offline 7200s after its last signal.
+
+    """
+  expect_report(allowance_rows, log_rows, stdout, timeout: 7200)
+}
