@@ -2,13 +2,16 @@
 part proofs/doubts
 
 import ./events { Action, Event, Seconds }
-import ./facts { is_in_order }
+import ./facts { follows_submission, is_first, is_in_order }
 import ./findings { Finding }
 import ./history { History }
 import ./state { State, allows_as_log_does, keeps_reflecting }
 import ./timeline { Timeline }
 
-pub type Doubt = shared_time(seconds: Int) | unread_reopening(line: Int)
+pub type Doubt =
+  | shared_time(seconds: Int)
+  | unread_reopening(line: Int)
+  | answer_after_submission(line: Int)
 
 // The events are a whole sitting's, in time order.
 pub fn find(events: [Event], findings: [Finding], timeout: Seconds) -> List<Doubt> {
@@ -23,6 +26,11 @@ pub fn find(events: [Event], findings: [Finding], timeout: Seconds) -> List<Doub
     if finding.cutoffs_reopen_in_order() and finding.guesses_unused_time(events) {
       any doubt in result { doubt is :unread_reopening(_) }
     }
+  }
+
+  claim every line: Int {
+    result.has(:answer_after_submission(line))
+      == is_first(events, line, index => follows_submission(events, index))
   }
 
   var found = List<Doubt>()

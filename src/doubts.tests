@@ -77,3 +77,23 @@ test "of two unread reopenings the earlier is named, and each section needs its 
   expect doubts_in(steps + [step(0, :timer, :quiz)]) == [:unread_reopening(3)]
   expect doubts_in(steps + [step(1, :timer, :quiz)]) == [:unread_reopening(2)]
 }
+
+test "losing the reopening of a submitted section gets a caution, if it would hide an answer" (
+  parts: Parts,
+) {
+  events = complete_log(parts)
+  for index, submission in events {
+    :in_section(section, :submit) = submission.action else continue
+    reopening = Action.in_section(section, :reopen)
+    if events.get(index + 1)?.action != reopening { continue }
+
+    after = events[index + 2..]
+    hidden = after[..after.find_where(event => event.action == reopening) else after.size]
+    answer = hidden.first_where(event => {
+      event.action == :in_section(section, :answer("pc", "q")) and event.at > submission.at
+    }) else continue
+
+    expect audit_of(events[..=index] + after, timeout: 60).doubts
+      == [:answer_after_submission(answer.line)]
+  }
+}

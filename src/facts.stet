@@ -294,6 +294,25 @@ pub spec fn lacks_opening(events: [Event], index: Int) -> Bool {
     }
 }
 
+// The event at this index is an answer to a section that a submission closed in an earlier second,
+// and that hasn't reopened since.
+pub spec fn follows_submission(events: [Event], index: Int) -> Bool {
+  events.get(index)?.action is some(:in_section(section, :answer(_, _)))
+    and any earlier in 0..index {
+      is_closed_by(events[..index], earlier, section)
+        and events[earlier].action is :in_section(_, :submit)
+        and events[earlier].at < events[index].at
+    }
+}
+
+// The event at this index closed the section, which hasn't reopened since.
+pub spec fn is_closed_by(past: [Event], index: Int, section: Str) -> Bool {
+  past.get(index) is some(event)
+    and closes(event, section)
+    and not is_closed(past[..index], section)
+    and every later in index + 1..past.size { not reopens(past[later], section) }
+}
+
 // The total length of the section's extensions in this second.
 pub spec fn extended_in(events: [Event], section: Str, now: Int) -> Int {
   events.sum(event => match event.action {

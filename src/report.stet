@@ -203,6 +203,9 @@ fn doubt_text(doubt: Doubt) -> Text {
     :unread_reopening(line) => {
       "line {line} reopens a section after a cutoff, and the log doesn't show how much time that offered"
     }
+    :answer_after_submission(line) => {
+      "line {line} is an answer after its section was submitted, so it may be lost, or the log may lack a reopen"
+    }
   }
 }
 
