@@ -40,6 +40,7 @@ pub fn find(events: [Event], findings: [Finding], timeout: Seconds) -> List<Doub
     found.push(:unread_reopening(events[index].line))
   }
 
+  if answer_after_submission(events) is some(line) { found.push(:answer_after_submission(line)) }
   found
 }
 
@@ -96,4 +97,38 @@ fn unread_reopening(finding: Finding, events: [Event]) -> Int? {
   reopening = Action.in_section(finding.section, :reopen)
   locked
     + (events[locked..].find_where(event => event.action == reopening) else panic("it reopened"))
+}
+
+// Returns the line of the first answer to a section that a submission closed in an earlier second.
+fn answer_after_submission(events: [Event]) -> Int? {
+  claim every line: Int {
+    (result == line) == is_first(events, line, index => follows_submission(events, index))
+  }
+
+  // For each section that's closed, the index of the event that closed it.
+  var closings = Map<Text, Int>()
+  for index, event in events {
+    invariant every section: Text {
+      if closings.get(section) is some(closing) {
+        facts.is_closed_by(events[..index], closing, section)
+      } else {
+        not facts.is_closed(events[..index], section)
+      }
+    }
+
+    invariant every earlier in 0..index { not follows_submission(events, earlier) }
+
+    :in_section(section, action) = event.action else continue
+    match action {
+      :lock | :submit => _ = closings.get_or_insert(section, index)
+      :reopen => _ = closings.swap_remove(section)
+      :answer(_, _) => {
+        closing = events[closings.get(section) else continue]
+        if closing.action is :in_section(_, :submit) and closing.at < event.at { return event.line }
+      }
+      else => {}
+    }
+  }
+
+  none
 }

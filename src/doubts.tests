@@ -97,3 +97,9 @@ test "losing the reopening of a submitted section gets a caution, if it would hi
       == [:answer_after_submission(answer.line)]
   }
 }
+
+test "an answer in the second of a reopening is after the submission only if its row comes first" {
+  expect doubts_in([step(0, :submit), step(1, :answer), step(0, :reopen)])
+    == [:answer_after_submission(1)]
+  expect doubts_in([step(0, :submit), step(1, :reopen), step(0, :answer)]).is_empty()
+}
