@@ -2,7 +2,7 @@
 part proofs/doubts
 
 import ./events { Action, Event, Seconds }
-import ./facts { follows_submission, is_first, is_in_order }
+import ./facts { follows_submission, is_first, is_in_order, lacks_lock }
 import ./findings { Finding }
 import ./history { History }
 import ./state { State, allows_as_log_does, keeps_reflecting }
@@ -12,6 +12,7 @@ pub type Doubt =
   | shared_time(seconds: Int)
   | unread_reopening(line: Int)
   | answer_after_submission(line: Int)
+  | no_lock(line: Int)
 
 // The events are a whole sitting's, in time order.
 pub fn find(events: [Event], findings: [Finding], timeout: Seconds) -> List<Doubt> {
@@ -31,6 +32,10 @@ pub fn find(events: [Event], findings: [Finding], timeout: Seconds) -> List<Doub
   claim every line: Int {
     result.has(:answer_after_submission(line))
       == is_first(events, line, index => follows_submission(events, index))
+  }
+
+  claim every line: Int {
+    result.has(:no_lock(line)) == is_first(events, line, index => lacks_lock(events, index))
   }
 
   var found = List<Doubt>()

@@ -103,3 +103,14 @@ test "an answer in the second of a reopening is after the submission only if its
     == [:answer_after_submission(1)]
   expect doubts_in([step(0, :submit), step(1, :reopen), step(0, :answer)]).is_empty()
 }
+
+test "losing any lock or submission that took time gets a caution at its reopening" (parts: Parts) {
+  events = complete_log(parts)
+  for index, reopening in events {
+    if reopening.action is not :in_section(_, :reopen) { continue }
+    if events[index - 1].at == reopening.at { continue }
+
+    expect audit_of(events[..index - 1] + events[index..], timeout: 60).doubts
+      == [:no_lock(reopening.line)]
+  }
+}

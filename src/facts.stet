@@ -313,6 +313,17 @@ pub spec fn is_closed_by(past: [Event], index: Int, section: Str) -> Bool {
     and every later in index + 1..past.size { not reopens(past[later], section) }
 }
 
+// The event at this index is a reopening of a section that was open, and so is each of that
+// section's reopenings in its second.
+pub spec fn lacks_lock(events: [Event], index: Int) -> Bool {
+  events.get(index)?.action is some(:in_section(section, :reopen))
+    and every other in 0..events.size {
+      if reopens(events[other], section) and events[other].at == events[index].at {
+        is_open(events[..other], section)
+      }
+    }
+}
+
 // The total length of the section's extensions in this second.
 pub spec fn extended_in(events: [Event], section: Str, now: Int) -> Int {
   events.sum(event => match event.action {

@@ -206,6 +206,7 @@ fn doubt_text(doubt: Doubt) -> Text {
     :answer_after_submission(line) => {
       "line {line} is an answer after its section was submitted, so it may be lost, or the log may lack a reopen"
     }
+    :no_lock(line) => "line {line} reopens a section that was open, so the log may lack a lock"
   }
 }
 
