@@ -6,7 +6,7 @@ import ./facts { follows_submission, is_first, is_in_order, lacks_lock }
 import ./findings { Finding }
 import ./history { History }
 import ./state { State, allows_as_log_does, keeps_reflecting }
-import ./timeline { Timeline }
+import ./timeline { Second, Timeline }
 
 pub type Doubt =
   | shared_time(seconds: Int)
@@ -46,6 +46,7 @@ pub fn find(events: [Event], findings: [Finding], timeout: Seconds) -> List<Doub
   }
 
   if answer_after_submission(events) is some(line) { found.push(:answer_after_submission(line)) }
+  if reopening_without_lock(events) is some(line) { found.push(:no_lock(line)) }
   found
 }
 
@@ -136,4 +137,40 @@ fn answer_after_submission(events: [Event]) -> Int? {
   }
 
   none
+}
+
+// Returns the line of the first reopening of a section that was open. One in the same second as a
+// reopening that did open that section is only a copy, whichever comes first.
+fn reopening_without_lock(events: [Event]) -> Int? {
+  claim every line: Int {
+    (result == line) == is_first(events, line, index => lacks_lock(events, index))
+  }
+
+  var state = State.new(heartbeat_timeout: 0), opened = Set<(Text, Second)>()
+  for index, event in events {
+    invariant every section: Text {
+      (state.phase(section) == :closed) == facts.is_closed(events[..index], section)
+        and (state.phase(section) == :open) == facts.is_open(events[..index], section)
+    }
+
+    invariant every section: Text, at: Second {
+      opened.has((section, at)) == any earlier in 0..index {
+        facts.reopens(events[earlier], section)
+          and events[earlier].at == at
+          and not facts.is_open(events[..earlier], section)
+      }
+    }
+
+    // A heartbeat changes no section's phase, and most events are heartbeats.
+    if event.action is :in_section(_, :heartbeat(_, _)) { continue }
+    if event.action is :in_section(section, :reopen) and state.phase(section) != :open {
+      opened.add((section, event.at))
+    }
+
+    state.apply(event)
+  }
+
+  events.first_where(event => {
+    event.action is :in_section(section, :reopen) and not opened.has((section, event.at))
+  })?.line
 }

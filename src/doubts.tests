@@ -114,3 +114,10 @@ test "losing any lock or submission that took time gets a caution at its reopeni
       == [:no_lock(reopening.line)]
   }
 }
+
+test "a reopening is only a copy in the second of one that opened its own section" {
+  open = step(0, :open)
+  expect doubts_in([open, step(1, :reopen), step(0, :lock), step(0, :reopen)]).is_empty()
+  expect doubts_in([open, step(1, :reopen), step(0, :reopen)]) == [:no_lock(1)]
+  expect doubts_in([open, step(1, :reopen, :quiz), step(0, :reopen)]) == [:no_lock(2)]
+}
