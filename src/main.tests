@@ -1369,3 +1369,119 @@ test "a reopening of an open section gets a caution, unless it's a copy" with sc
     """
   expect_report(allowance_rows, log_rows, stdout, timeout: 7200)
 }
+
+test "a healthy heartbeat over a timeout after a failed page gets a caution" with scenarios {
+  allowance_rows = """
+    ann,bio,essay,60,50%,0
+    bob,bio,essay,60,50%,0
+    cat,bio,essay,60,50%,0
+    """
+  log_rows = """
+    2026-05-04T09:00:00Z,ann,bio,essay,pc,page,
+    2026-05-04T09:10:00Z,ann,bio,essay,pc,page,error
+    2026-05-04T09:10:00Z,ann,bio,essay,pc,heartbeat,
+    2026-05-04T09:40:00Z,ann,bio,essay,pc,heartbeat,
+    2026-05-04T09:40:01Z,ann,bio,essay,pc,heartbeat,
+    2026-05-04T10:10:00Z,ann,bio,essay,pc,heartbeat,
+    2026-05-04T10:30:00Z,ann,bio,essay,,lock,
+    2026-05-04T09:00:00Z,bob,bio,essay,pc,page,
+    2026-05-04T09:10:00Z,bob,bio,essay,pc,page,error
+    2026-05-04T09:11:00Z,bob,bio,essay,phone,page,
+    2026-05-04T09:41:00Z,bob,bio,essay,pc,heartbeat,
+    2026-05-04T10:10:00Z,bob,bio,essay,pc,heartbeat,
+    2026-05-04T10:30:00Z,bob,bio,essay,,lock,
+    2026-05-04T09:00:00Z,cat,bio,essay,pc,page,
+    2026-05-04T09:10:00Z,cat,bio,essay,pc,page,error
+    2026-05-04T09:50:00Z,cat,bio,essay,pc,heartbeat,error
+    2026-05-04T10:30:00Z,cat,bio,essay,,lock,
+    2026-05-04T10:30:10Z,cat,bio,essay,pc,heartbeat,
+    """
+  stdout = """
+    ann, bio: 2026-05-04 09:00:00 to 2026-05-04 10:30:00
+      Caution: line 6 is a healthy heartbeat long after a failed page, so the questions may not have loaded.
+
+      essay: the time was given
+        Allowed      90m 00s  60m 00s standard + 30m 00s extra
+        Working      90m 00s
+        Rest          0m 00s  of 0m 00s permitted
+        Unavailable   0m 00s
+
+    bob, bio: 2026-05-04 09:00:00 to 2026-05-04 10:30:00
+
+      essay: SHORT by 1m 00s
+        Allowed      90m 00s  60m 00s standard + 30m 00s extra
+        Working      89m 00s
+        Rest          0m 00s  of 0m 00s permitted
+        Unavailable   1m 00s  device error 1m 00s
+        Cut off at 2026-05-04 10:30:00 (line 14) with 1m 00s owed.
+          Never reopened.
+
+    cat, bio: 2026-05-04 09:00:00 to 2026-05-04 10:30:10
+
+      essay: SHORT by 80m 00s
+        Allowed      90m 00s  60m 00s standard + 30m 00s extra
+        Working      10m 00s
+        Rest          0m 00s  of 0m 00s permitted
+        Unavailable  80m 00s  device error 60m 00s, offline 20m 00s
+        Cut off at 2026-05-04 10:30:00 (line 18) with 80m 00s owed.
+          Never reopened.
+
+    Sections: 2 short, 1 given, 0 submitted early, 0 undetermined.
+    Times are UTC. A device counts as offline 1800s after its last signal.
+
+    """
+  expect_report(allowance_rows, log_rows, stdout, timeout: 1800)
+}
+
+test "the cautions for what the log can't settle come last, in their own order" with scenarios {
+  allowance_rows = """
+    ann,bio,essay,10,50%,0
+    ann,bio,quiz,5,0,0
+    """
+  log_rows = """
+    2026-05-04T09:00:00Z,ann,bio,essay,pc,page,error
+    2026-05-04T09:01:01Z,ann,bio,essay,pc,heartbeat,
+    2026-05-04T09:01:10Z,ann,bio,essay,,reopen,
+    2026-05-04T09:01:20Z,ann,bio,quiz,tab,page,
+    2026-05-04T09:01:50Z,ann,bio,essay,pc,heartbeat,
+    2026-05-04T09:02:00Z,ann,bio,quiz,tab,heartbeat,
+    2026-05-04T09:02:30Z,ann,bio,quiz,,submit,
+    2026-05-04T09:02:40Z,ann,bio,quiz,tab,answer,q1
+    2026-05-04T09:03:00Z,ann,bio,essay,,lock,
+    2026-05-04T09:04:00Z,ann,bio,essay,,reopen,
+    2026-05-04T09:04:30Z,ann,bio,essay,,lock,
+    2026-05-04T09:05:00Z,ann,bio,essay,,reopen,
+    2026-05-04T09:05:10Z,ann,bio,essay,,submit,
+    2026-05-04T09:06:00Z,ann,bio,,,resume,
+    """
+  stdout = """
+    ann, bio: 2026-05-04 09:00:00 to 2026-05-04 09:06:00
+      Caution: line 15 is a resume with no pause in force, so the log may lack a pause.
+      Caution: two or more sections were showing at once for 1m 10s, so that time may be in the wrong section.
+      Caution: line 13 reopens a section after a cutoff, and the log doesn't show how much time that offered.
+      Caution: line 9 is an answer after its section was submitted, so it may be lost, or the log may lack a reopen.
+      Caution: line 4 reopens a section that was open, so the log may lack a lock.
+      Caution: line 3 is a healthy heartbeat long after a failed page, so the questions may not have loaded.
+
+      essay: submitted with 14m 21s unused
+        Allowed      15m 00s  10m 00s standard + 5m 00s extra
+        Working       0m 39s
+        Rest          0m 00s  of 0m 00s permitted
+        Unavailable   1m 51s  device error 1m 00s, offline 0m 51s
+        Cut off at 2026-05-04 09:03:00 (line 10) with 14m 21s owed.
+          Reopened at 2026-05-04 09:04:00.
+        Cut off at 2026-05-04 09:04:30 (line 12) with 14m 21s owed.
+          Reopened at 2026-05-04 09:05:00.
+
+      quiz: submitted with 3m 50s unused
+        Allowed      5m 00s  5m 00s standard + 0m 00s extra
+        Working      1m 10s
+        Rest         0m 00s  of 0m 00s permitted
+        Unavailable  0m 00s
+
+    Sections: 0 short, 0 given, 2 submitted early, 0 undetermined.
+    Times are UTC. A device counts as offline 60s after its last signal.
+
+    """
+  expect_report(allowance_rows, log_rows, stdout, timeout: 60)
+}
