@@ -2,7 +2,7 @@
 part proofs/doubts
 
 import ./events { Action, Event, Seconds }
-import ./facts { follows_submission, is_first, is_in_order, lacks_lock }
+import ./facts { follows_failed_page, follows_submission, is_first, is_in_order, lacks_lock }
 import ./findings { Finding }
 import ./history { History }
 import ./state { State, allows_as_log_does, keeps_reflecting }
@@ -13,6 +13,7 @@ pub type Doubt =
   | unread_reopening(line: Int)
   | answer_after_submission(line: Int)
   | no_lock(line: Int)
+  | failed_page(line: Int)
 
 // The events are a whole sitting's, in time order.
 pub fn find(events: [Event], findings: [Finding], timeout: Seconds) -> List<Doubt> {
@@ -36,6 +37,11 @@ pub fn find(events: [Event], findings: [Finding], timeout: Seconds) -> List<Doub
 
   claim every line: Int {
     result.has(:no_lock(line)) == is_first(events, line, index => lacks_lock(events, index))
+  }
+
+  claim every line: Int {
+    result.has(:failed_page(line))
+      == is_first(events, line, index => follows_failed_page(events, index, timeout))
   }
 
   var found = List<Doubt>()

@@ -121,3 +121,25 @@ test "a reopening is only a copy in the second of one that opened its own sectio
   expect doubts_in([open, step(1, :reopen), step(0, :reopen)]) == [:no_lock(1)]
   expect doubts_in([open, step(1, :reopen, :quiz), step(0, :reopen)]) == [:no_lock(2)]
 }
+
+test "if a page fails for good, at most two timeouts of work follow without a caution" (
+  before: List<Step>,
+  after: List<Step>,
+  device: Device,
+  timeout: Short,
+) {
+  // The essay stays open, and never shows that its questions loaded.
+  failed = before + [step(0, :reopen), step(0, :failed_page, :essay, device)]
+  blank = after.filter(
+    next => next.section == :quiz
+      or next.kind is not :page | :failed_page | :answer | :lock | :submit
+  )
+  events =
+    model.events_of(failed + blank + List.filled(30, step(1, :heartbeat)).first_items(each(0, 30)))
+
+  audit = audit_of(events, timeout)
+  failed_at = events[failed.size - 1].at
+  since = audit.timeline.total("essay", :working)
+    - audit.timeline.total_before(failed_at, "essay", :working)
+  expect since <= 2 * timeout or audit.doubts.any(doubt => doubt is :failed_page(_))
+}

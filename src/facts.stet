@@ -324,6 +324,28 @@ pub spec fn lacks_lock(events: [Event], index: Int) -> Bool {
     }
 }
 
+pub spec fn is_page_or_answer(event: Event, section: Str) -> Bool {
+  event.action is :in_section(name, :page(_, _) | :answer(_, _)) and name == section
+}
+
+// The event at this index is a failed page, and is its section's latest page or answer.
+pub spec fn is_standing_failure(past: [Event], index: Int, section: Str) -> Bool {
+  past.get(index)?.action is some(:in_section(name, :page(_, false)))
+    and name == section
+    and every later in index + 1..past.size { not is_page_or_answer(past[later], section) }
+}
+
+// The event at this index is a healthy heartbeat for an open section, whose latest page or answer
+// is a failed page from more than the timeout before.
+pub spec fn follows_failed_page(events: [Event], index: Int, timeout: Int) -> Bool {
+  events.get(index)?.action is some(:in_section(section, :heartbeat(_, true)))
+    and is_open(events[..index], section)
+    and any earlier in 0..index {
+      is_standing_failure(events[..index], earlier, section)
+        and events[index].at - events[earlier].at > timeout
+    }
+}
+
 // The total length of the section's extensions in this second.
 pub spec fn extended_in(events: [Event], section: Str, now: Int) -> Int {
   events.sum(event => match event.action {

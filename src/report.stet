@@ -207,6 +207,9 @@ fn doubt_text(doubt: Doubt) -> Text {
       "line {line} is an answer after its section was submitted, so it may be lost, or the log may lack a reopen"
     }
     :no_lock(line) => "line {line} reopens a section that was open, so the log may lack a lock"
+    :failed_page(line) => {
+      "line {line} is a healthy heartbeat long after a failed page, so the questions may not have loaded"
+    }
   }
 }
 
