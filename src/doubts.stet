@@ -53,6 +53,7 @@ pub fn find(events: [Event], findings: [Finding], timeout: Seconds) -> List<Doub
 
   if answer_after_submission(events) is some(line) { found.push(:answer_after_submission(line)) }
   if reopening_without_lock(events) is some(line) { found.push(:no_lock(line)) }
+  if heartbeat_after_failed_page(events, timeout) is some(line) { found.push(:failed_page(line)) }
   found
 }
 
@@ -179,4 +180,48 @@ fn reopening_without_lock(events: [Event]) -> Int? {
   events.first_where(event => {
     event.action is :in_section(section, :reopen) and not opened.has((section, event.at))
   })?.line
+}
+
+// Returns the line of the first healthy heartbeat for an open section whose latest page or answer
+// is a failed page from more than the timeout before.
+fn heartbeat_after_failed_page(events: [Event], timeout: Seconds) -> Int? {
+  claim every line: Int {
+    (result == line) == is_first(events, line, index => follows_failed_page(events, index, timeout))
+  }
+
+  // `failures` has the index of each section's latest page or answer, if that's a failed page.
+  var state = State.new(heartbeat_timeout: 0), failures = Map<Text, Int>()
+  for index, event in events {
+    invariant every section: Text {
+      (state.phase(section) == :closed) == facts.is_closed(events[..index], section)
+        and (state.phase(section) == :open) == facts.is_open(events[..index], section)
+    }
+
+    invariant every section: Text {
+      if failures.get(section) is some(failure) {
+        facts.is_standing_failure(events[..index], failure, section)
+      } else {
+        every earlier in 0..index {
+          not facts.is_standing_failure(events[..index], earlier, section)
+        }
+      }
+    }
+
+    invariant every earlier in 0..index { not follows_failed_page(events, earlier, timeout) }
+
+    :in_section(section, action) = event.action else continue
+    match action {
+      :page(_, false) => failures[section] = index
+      :page(_, true) | :answer(_, _) => _ = failures.swap_remove(section)
+      :heartbeat(_, true) => {
+        failed_at = events[failures.get(section) else continue].at
+        if event.at - failed_at > timeout and state.phase(section) == :open { return event.line }
+      }
+      else => {}
+    }
+
+    state.apply(event)
+  }
+
+  none
 }

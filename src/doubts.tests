@@ -143,3 +143,12 @@ test "if a page fails for good, at most two timeouts of work follow without a ca
     - audit.timeline.total_before(failed_at, "essay", :working)
   expect since <= 2 * timeout or audit.doubts.any(doubt => doubt is :failed_page(_))
 }
+
+test "a failed page stands until its own section's next page or answer, even through a closing" {
+  failed = [step(0, :failed_page)]
+  beat = [step(4, :heartbeat)]
+  expect doubts_in(failed + [step(0, :answer, :essay, :phone)] + beat).is_empty()
+  expect doubts_in(failed + [step(1, :failed_page), step(3, :heartbeat)]).is_empty()
+  expect doubts_in(failed + [step(0, :page, :quiz)] + beat) == [:failed_page(2)]
+  expect doubts_in(failed + [step(0, :lock), step(0, :reopen)] + beat) == [:failed_page(3)]
+}
