@@ -36,6 +36,11 @@ awk -F, -v OFS=, '
 test "$(grep -c 'SHORT by 45m 00s, and submitted with a further 0m 00s unused' report)" = 1000
 test "$(grep -c 'It lost 29m 54s' report)" = 1000
 
+# The same class, with one device loading a formula sheet a second later, and staying on it.
+sed 's/,essay,d1,/,sheet,d1,/; /T09:00:01Z/s/heartbeat/page/' log.csv > tabs.csv
+"$PROGRAM" allowances.csv tabs.csv > report
+test "$(grep -c 'showing at once for 179m 59s' report)" = 1000
+
 # The work depends on the number of events, and not on the number of seconds.
 cat > log.csv <<END
 time,student,exam,section,device,event,detail
