@@ -106,10 +106,12 @@ fn unread_reopening(finding: Finding, events: [Event]) -> Int? {
   })
 
   if is_read { return none }
-  locked = events.find_where(event => event.line == lock.line) else panic("the lock is an event")
+
   reopening = Action.in_section(finding.section, :reopen)
-  locked
-    + (events[locked..].find_where(event => event.action == reopening) else panic("it reopened"))
+  lock_index = events.find_where(event => event.line == lock.line) else panic("it's in the log")
+  offset =
+    events[lock_index..].find_where(event => event.action == reopening) else panic("it reopened")
+  lock_index + offset
 }
 
 // Returns the line of the first answer to a section that a submission closed in an earlier second.

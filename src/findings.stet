@@ -144,6 +144,7 @@ spec fn Finding.has_exact_extensions(self, events: [Event]) -> Bool {
   }
 }
 
+// No cutoff reopens after the last one does, so a reading since then is one since each of them.
 pub spec fn Finding.cutoffs_reopen_in_order(self) -> Bool {
   every cutoff in @cutoffs {
     @cutoffs.last() is some(last) and cutoff.lock.reopens_no_later_than(last.lock)
