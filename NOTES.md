@@ -1,10 +1,9 @@
 # Notes
 
 ## Open questions for the owner
-- Should the grace also hide a small cutoff that has late answers? Its ticket leaves out the "whole
-  entry" of any small cutoff, but doesn't mention rule 6, which lists every such answer. An answer
-  that missed the lock by a second may be a lost mark, so today that cutoff keeps its whole entry.
-  Hiding it would need an exception to rule 6.
+- Of two rows in one second that earn the same caution, which should it name? The ticket says "by
+  time and then by line", and also that times are compared in whole seconds. Today it's the one with
+  the earlier exact time, as for the older cautions. Only the line that's named depends on this.
 
 ## Rules that must always hold
 1. Every second of my sitting has exactly one label, and counts toward at most one section, however
@@ -29,8 +28,8 @@
 16. With no grace, or a grace of 0, the report is what it would be if the program knew nothing of a
     grace.
 17. If more than a heartbeat timeout of my working time could belong to another section, I'm warned.
-18. If time is called unused after my cutoff, with no reading in or after its reopening's second, I'm
-    warned.
+18. If time is called unused after my cutoff, with no reading in or after its reopening's second,
+    I'm warned.
 
 ## Other rules that a user would notice
 - A sitting is one student's events for one exam, so a retake needs its own exam name.
@@ -58,8 +57,14 @@
 - A pause and a resume, a lockout and a readmit, or any two of a section's lock, submission and
   reopening get a caution whenever they share a second. The verdict still follows the log's order.
 - An extension that's logged again in the same second is taken as a second grant, with a caution.
-- The cautions for a damaged log also choose their earliest row by exact time, but measure a silence
-  in whole seconds, after dropping each row's fraction.
+- The cautions also choose their earliest row by exact time, but measure a silence or a delay in
+  whole seconds, after dropping each row's fraction.
+- In the second of a reopening, an answer gets the caution for following a submission only if it
+  comes before the `reopen`.
+- A `reopen` is taken for a copy whether it comes before or after the one in its second that did
+  open the section.
+- A page or an answer from while a section was closed can still be its latest, for the caution about
+  a failed page. That caution is also given during a pause or a lockout.
 - Other capitals are found by Unicode's full case folding, so "WEISS" matches "Weiß". If two such
   spellings both have allowances, each is its own sitting, and a third gets a caution under both.
 - A reading's `m` or `s` is in lower case, with no space before it.
