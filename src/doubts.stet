@@ -66,8 +66,9 @@ fn shared_seconds(events: [Event], timeout: Seconds) -> Int {
   var now = events.first()?.at else return 0
   var state = State.new(timeout), seconds = 0
   for index, event in events {
-    invariant now == events[max(index - 1, 0)].at
+    // The state agrees with the log so far, as it does in the replay.
     invariant state.heartbeat_timeout == timeout and state.reflects(events[..index], now)
+    invariant now == events[max(index - 1, 0)].at
     invariant seconds == facts.shared_before(events, now, timeout)
 
     spec since = now

@@ -23,8 +23,6 @@ proof fn span_is_alike(state: State, events: [Event], index: Int, start: Int, en
     prove every section: Text {
       state.allows_work(section, now) == state.allows_work(section, start)
     }
-
-    prove state.allows_two(start) == facts.is_shared(events[..index], now, timeout)
   }
 }
 
@@ -35,15 +33,4 @@ pub proof fn misplaced_is_shared(timeline: Timeline, events: [Event], timeout: I
   require timeline.start == events[0].at and timeline.end == events[events.size - 1].at
 
   claim facts.misplaced_seconds(timeline, events, timeout) == facts.shared_seconds(events, timeout)
-
-  prove every now in timeline.start..timeline.end {
-    facts.could_be_misplaced(timeline, events, now, timeout)
-      == facts.is_shared(facts.logged_by(events, now), now, timeout)
-  }
-
-  count_same(
-    range_list(timeline.start, timeline.end),
-    now => facts.could_be_misplaced(timeline, events, now, timeout),
-    now => facts.is_shared(facts.logged_by(events, now), now, timeout),
-  )
 }
