@@ -132,7 +132,7 @@ pub fn Cutoff.lateness(self, answer: Answer) -> Lateness {
 }
 
 // Says whether the report lists the cutoff. One that's within the grace is too small to follow up,
-// unless an answer arrived just after it, which is never left out (rule 6 in NOTES.md).
+// unless an answer arrived just after it, since such an answer is never left out.
 pub fn Cutoff.needs_follow_up(self, grace: Seconds) -> Bool {
   claim result != (@owed <= grace and (@on_timer else 0) <= grace and @late_answers.size == 0)
 
