@@ -19,10 +19,12 @@ const log_csv = """
   2026-05-04T09:00:00Z,cat,bio,essay,laptop,page,
   """
 
-fn with_tool(scene: fn()) {
-  files = [("allowances", allowances_csv), ("log", log_csv)]
-  scenarios.run(main, autostart: false, files: files.map(x => (x.0, x.1.bytes)), scene)
+pub fn with_files(allowances_text: Str, log_text: Str, scene: fn()) {
+  files = [("allowances", allowances_text.bytes), ("log", log_text.bytes)]
+  scenarios.run(main, autostart: false, files: files, scene)
 }
+
+fn with_tool(scene: fn()) { with_files(allowances_csv, log_csv, scene) }
 
 fn refusal(exit_code: u8, message: Str) -> CommandResult {
   CommandResult { exit_code, stderr: "extra-time: {message}\n" }
@@ -83,6 +85,11 @@ test "one student's report says nothing of the others" with scenarios {
     stdout = run_command("allowances log --student ann").stdout
     expect stdout.contains("1 short, 0 given, 0 submitted early, 0 undetermined")
     expect not stdout.contains("bob") and not stdout.contains("Left out")
+  })
+}
+
+test "a student who's in the log but has no allowances is refused" with scenarios {
+  with_tool(() => {
     expect run_command("allowances log --student cat") == refusal(2, "cat has no allowances")
   })
 }

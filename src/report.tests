@@ -1,5 +1,7 @@
 // Each line that the report can print, from a log that calls for it. Numbers that share a line are
 // all different, so that no two can change places unnoticed.
+import server/scenarios
+import ./cases { Case, lines_with }
 
 // Ann is allowed 6 minutes and 1 of rest for each of `sections`. A row of `rows` is the minutes and
 // seconds past 09:00, and then the section, device, event and detail. The first is line 2 of the
@@ -445,4 +447,25 @@ test "the grace rewords small shortfalls, hides small cutoffs, and changes nothi
     expect report == with_grace_by_hand(plain, grace)
     expect report.count("Answer to") == plain.count("Answer to")
   }
+}
+
+test "the timeline shows a long pause, a lockout and the time after the lock" with scenarios {
+  report = Case {
+    log: [
+      "09:00:00,ann,bio,essay,pc,page,",
+      "09:20:00,ann,bio,,,pause,",
+      "09:35:00,ann,bio,,,resume,",
+      "09:40:00,ann,bio,,,lockout,",
+      "09:42:30,ann,bio,,,readmit,",
+      "10:00:00,ann,bio,essay,,lock,",
+      "10:05:00,ann,bio,essay,,extension,30",
+    ],
+    shows_timeline: true,
+  }.expect_report("timeline")
+
+  expect lines_with(report, ["unavailable:"]) == [
+    "2026-05-04 09:30:00   5m 00s  essay    unavailable: paused beyond permitted rest",
+    "2026-05-04 09:40:00   2m 30s  essay    unavailable: lockout",
+    "2026-05-04 10:00:00   5m 00s  -        unavailable: no section open",
+  ]
 }
