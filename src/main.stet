@@ -6,6 +6,7 @@ import ./allowances
 import ./findings { Policy }
 import ./log
 import ./report
+import ./roster { Roster }
 
 type PositiveSeconds = u32 where it >= 1
 
@@ -53,14 +54,8 @@ fn run(options: Options) {
 
   sittings = load(options.log, "log", text => log.parse(text))
   policy = Policy { heartbeat_timeout: options.heartbeat_timeout, late_window: options.late_window }
-  request = report.Request {
-    policy,
-    student: options.student,
-    shows_timeline: options.timeline,
-    grace: options.grace,
-  }
-
-  output = report.write(granted, sittings, request)
+  roster = Roster(granted, sittings, policy, options.student)
+  output = report.write(roster, options.grace, options.timeline)
   io.with_stdout(add => add(output)) catch e {
     fail Failure { exit_code: lost_output, message: "the report is incomplete: {e}" }
   }

@@ -199,13 +199,8 @@ test "damaged input is reported on or refused" (in_log: Bool, position: u16, new
   log_text = if in_log { damaged(log_csv, position, new_byte) } else { log_csv }
   granted = allowances.parse(allowances_text) catch _ { return }
   sittings = log.parse(log_text) catch _ { return }
-  request = report.Request {
-    policy: Policy { heartbeat_timeout: 60, late_window: 300 },
-    student: none,
-    shows_timeline: true,
-  }
-
-  expect report.write(granted, sittings, request).contains("Sections: ")
+  roster = Roster(granted, sittings, Policy { heartbeat_timeout: 60, late_window: 300 })
+  expect report.write(roster, grace: 0, shows_timeline: true).contains("Sections: ")
 }
 
 // Runs the tool on these rows, each under its header, and trusts every signal for `timeout`.

@@ -2,22 +2,15 @@
 import printf
 import time
 import unicode
-import ./allowances { Allowances, SittingId }
 import ./conflicts { Conflict, MissingEvent }
 import ./cutoffs { Cutoff, Lateness }
 import ./doubts { Doubt }
 import ./events { Seconds }
 import ./extensions { Extension, Outcome }
-import ./facts
-import ./findings { Audit, Finding, Policy, Verdict }
-import ./log { Sittings }
+import ./findings { Finding, Verdict }
+import ./roster { Review, Roster }
 import ./timeline { Cause, Label, Second, Timeline }
 import ./timer { Reading }
-
-// The grace is no part of the policy, so the audit can't see it, and it changes no label or number.
-pub data Request { policy: Policy, student: Text?, shows_timeline: Bool, grace: Seconds = 0 }
-
-fn Request.wants(self, id: SittingId) -> Bool { @student is none or @student == id.student }
 
 fn length(seconds: Int) -> Text { "{seconds / 60}m {(seconds % 60).zero_pad(2)}s" }
 
@@ -213,7 +206,8 @@ fn doubt_text(doubt: Doubt) -> Text {
   }
 }
 
-fn add_sitting(edit out: Text, id: SittingId, audit: Audit, is_logged: Bool, grace: Seconds) {
+fn add_sitting(edit out: Text, review: Review, grace: Seconds) {
+  Review { id, is_logged, audit } = review
   period = "{clock(audit.timeline.start)} to {clock(audit.timeline.end)}"
   add_line(edit out, "{id.student}, {id.exam}: {if is_logged { period } else { "not in the log" }}")
   for conflict in audit.conflicts { add_line(edit out, "  Caution: {conflict_text(conflict)}.") }
@@ -262,37 +256,21 @@ fn summary(verdicts: [Verdict], grace: Seconds) -> Text {
   line + "{given} given, {submitted} submitted early, {undetermined} undetermined."
 }
 
-// For each folded id, returns the line of the earliest row whose own sitting has no allowances.
-fn first_lines_left_out(allowances: Allowances, sittings: Sittings) -> Map<SittingId, Int> {
-  var lines = Map<SittingId, Int>()
-  for id, events in sittings {
-    if not allowances.has(id) { _ = lines.get_or_insert(id.folded(), events[0].line) }
-  }
-
-  lines
-}
-
-pub fn write(allowances: Allowances, sittings: Sittings, request: Request) -> Text {
-  proved require every _, events in sittings { facts.is_in_order(events) }
-
-  left_out_lines = first_lines_left_out(allowances, sittings)
+pub fn write(roster: Roster, grace: Seconds, shows_timeline: Bool) -> Text {
   var out = "", verdicts = List<Verdict>()
-  for id, sections in allowances {
-    if not request.wants(id) { continue }
-    miscased_line = left_out_lines.get(id.folded())
-    audit = findings.audit(sections, sittings.get(id) else [], request.policy, miscased_line)
-    add_sitting(edit out, id, audit, is_logged: sittings.has(id), grace: request.grace)
-    if request.shows_timeline { add_timeline(edit out, audit.timeline) }
-    verdicts += audit.findings.map(finding => finding.verdict)
+  for review in roster.reviews {
+    add_sitting(edit out, review, grace)
+    if shows_timeline { add_timeline(edit out, review.audit.timeline) }
+    verdicts += review.audit.findings.map(finding => finding.verdict)
   }
 
-  add_line(edit out, summary(verdicts, request.grace))
-  left_out = sittings.count((id, _) => request.wants(id) and not allowances.has(id))
-  if left_out > 0 {
-    add_line(edit out, "Left out: {left_out.with_noun("sitting", "sittings")} with no allowances.")
+  add_line(edit out, summary(verdicts, grace))
+  if roster.left_out > 0 {
+    count = roster.left_out.with_noun("sitting", "sittings")
+    add_line(edit out, "Left out: {count} with no allowances.")
   }
 
-  timeout = request.policy.heartbeat_timeout
+  timeout = roster.policy.heartbeat_timeout
   add_line(edit out, "Times are UTC. A device counts as offline {timeout}s after its last signal.")
   out
 }

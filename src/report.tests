@@ -1,6 +1,9 @@
 // Each line that the report can print, from a log that calls for it. Numbers that share a line are
 // all different, so that no two can change places unnoticed.
 import server/scenarios
+import ./allowances
+import ./findings { Policy }
+import ./log
 import ./cases { Case, lines_with }
 
 // Ann is allowed 6 minutes and 1 of rest for each of `sections`. A row of `rows` is the minutes and
@@ -16,8 +19,8 @@ fn report_on(rows: [Str], sections: [Str] = ["essay"], grace: Seconds = 0) -> Te
   }
 
   policy = Policy { heartbeat_timeout: 3600, late_window: 300 }
-  request = Request { policy, student: none, shows_timeline: false, grace }
-  write(allowances.parse(allowances_csv), log.parse(log_csv), request)
+  roster = Roster(allowances.parse(allowances_csv), log.parse(log_csv), policy)
+  write(roster, grace, shows_timeline: false)
 }
 
 const start = "00:00 essay,pc,page,"
@@ -344,19 +347,17 @@ test "the earliest row in other capitals adds a caution to the report, and chang
     }
   }
 
-  request = Request {
-    policy: Policy { heartbeat_timeout: 60, late_window: 300 },
-    student: if is_for_one_student { "zoë" } else { none },
-    shows_timeline: true,
-  }
-
-  var expected = write(granted, log.parse(renamed_csv), request)
+  policy = Policy { heartbeat_timeout: 60, late_window: 300 }
+  student: Text? = if is_for_one_student { "zoë" } else { none }
+  renamed = Roster(granted, log.parse(renamed_csv), policy, student)
+  var expected = write(renamed, grace: 0, shows_timeline: true)
   if miscased.min() is some((_, line)) {
     caution = "Caution: line {line} names this sitting in other capitals, and was left out."
     expected = expected.replace("\n\n  essay:", "\n  {caution}\n\n  essay:")
   }
 
-  expect write(granted, log.parse(log_csv), request) == expected
+  roster = Roster(granted, log.parse(log_csv), policy, student)
+  expect write(roster, grace: 0, shows_timeline: true) == expected
 }
 
 // Returns the length, such as "1m 30s", that follows `marker` in the line, if that has one.
