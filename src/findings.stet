@@ -1,8 +1,6 @@
 // Sets the time that each section gave beside the time that it should have.
 import ./allowances { Allowance }
-import ./conflicts { Conflict }
 import ./cutoffs { Answer, Cutoff }
-import ./doubts { Doubt }
 import ./events { Event, Seconds }
 import ./extensions { Extension }
 import ./facts
@@ -32,12 +30,7 @@ pub data Finding {
   extensions: List<Extension> = [],
 }
 
-pub data Audit {
-  timeline: Timeline,
-  findings: List<Finding>,
-  conflicts: List<Conflict>,
-  doubts: List<Doubt>,
-}
+pub data Audit { timeline: Timeline, findings: List<Finding> }
 
 // The part of the allowance that the section's working seconds before `limit` leave uncovered.
 spec fn Finding.owed_at(self, limit: Int, timeline: Timeline) -> Int {
@@ -249,13 +242,7 @@ fn examine(
 }
 
 // Examines each section that has an allowance, and then any others that the log names.
-// `miscased_line` only adds a caution.
-pub fn audit(
-  allowances: Map<Text, Allowance>,
-  events: [Event],
-  policy: Policy,
-  miscased_line: Int? = none,
-) -> Audit {
+pub fn audit(allowances: Map<Text, Allowance>, events: [Event], policy: Policy) -> Audit {
   proved require facts.is_in_order(events)
 
   claim if not events.is_empty() {
@@ -275,32 +262,15 @@ pub fn audit(
       and finding.has_exact_cutoffs(events, result.timeline)
       and finding.has_exact_late_answers(events, policy.late_window)
       and finding.has_exact_extensions(events)
+      and finding.cutoffs_reopen_in_order()
   }
 
   claim every section: Text {
     result.timeline.seconds(section, :rest) <= (allowances.get(section)?.rest else 0)
   }
 
-  claim result.conflicts == conflicts.find(events, miscased_line)
-  claim result.doubts == doubts.find(events, result.findings, policy.heartbeat_timeout)
-
-  // If over a heartbeat timeout of working time could belong to another section, there's a caution.
-  claim if not events.is_empty() {
-    misplaced = facts.misplaced_seconds(result.timeline, events, policy.heartbeat_timeout)
-    if misplaced > policy.heartbeat_timeout { result.doubts.has(:shared_time(misplaced)) }
-  }
-
-  claim every finding in result.findings {
-    if finding.guesses_unused_time(events) {
-      any doubt in result.doubts { doubt is :unread_reopening(_) }
-    }
-  }
-
   rest = Map.of_pairs(allowances.map((section, allowance) => (section, allowance.rest)))
   timeline = replay.rebuild(events, rest, policy.heartbeat_timeout)
-  proof if not events.is_empty() {
-    doubts.misplaced_is_shared(timeline, events, policy.heartbeat_timeout)
-  }
 
   var sections = Set.of(allowances.keys())
   for event in events {
@@ -309,12 +279,7 @@ pub fn audit(
 
   findings =
     sections.map(section => examine(section, allowances.get(section), events, timeline, policy))
-  Audit {
-    timeline,
-    findings,
-    conflicts: conflicts.find(events, miscased_line),
-    doubts: doubts.find(events, findings, policy.heartbeat_timeout),
-  }
+  Audit { timeline, findings }
 }
 
 // No grace hides a cutoff if the log has an answer just after it.
@@ -322,12 +287,11 @@ pub proof fn grace_hides_no_late_answer(
   allowances: Map<Text, Allowance>,
   events: [Event],
   policy: Policy,
-  miscased_line: Int?,
   grace: Seconds,
 ) {
   require facts.is_in_order(events)
 
-  claim if audit(allowances, events, policy, miscased_line) returns found {
+  claim if audit(allowances, events, policy) returns found {
     every finding in found.findings {
       every cutoff in finding.cutoffs {
         every answer: Answer {
@@ -345,11 +309,10 @@ pub proof fn zero_grace_covers_nothing(
   allowances: Map<Text, Allowance>,
   events: [Event],
   policy: Policy,
-  miscased_line: Int?,
 ) {
   require facts.is_in_order(events)
 
-  claim if audit(allowances, events, policy, miscased_line) returns found {
+  claim if audit(allowances, events, policy) returns found {
     every finding in found.findings {
       (every cutoff in finding.cutoffs { cutoff.needs_follow_up(0) })
         and if finding.verdict is :short(shortfall) | :short_and_submitted(shortfall, _) {

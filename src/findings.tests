@@ -1,3 +1,4 @@
+import ./cautions { Caution }
 import ./events { Action, SectionAction }
 import ./model { Kind, Left, Short, Sitting, Step }
 import ./timeline { Activity, Second }
@@ -21,6 +22,12 @@ fn audit_essay(events: [Event]) -> Audit {
   allowances =
     Map<Text, Allowance>.of_pairs([("essay", Allowance { standard: 60, extra: 30, rest: 0 })])
   audit(allowances, events, Policy { heartbeat_timeout: 1000, late_window: 40 })
+}
+
+fn essay_cautions(events: [Event]) -> List<Caution> {
+  require events.map(event => event.at).is_sorted()
+
+  cautions.find(events, audit_essay(events).findings, 1000)
 }
 
 test "a lock is judged to the second" {
@@ -302,8 +309,8 @@ fn expect_findings_of_model(steps: [Step], extra: Short, rest: Short, window: Sh
   policy = Policy { heartbeat_timeout: 9, late_window: window }
   found = audit(allowances, events, policy)
   expect found.findings == expected
-  expect found.doubts.filter(doubt => doubt is :unread_reopening(_))
-    == unread_lines.sorted().first_items(1).map(line => Doubt.unread_reopening(line))
+  expect cautions.find(events, found.findings, 9).filter(caution => caution is :unread_reopening(_))
+    == unread_lines.sorted().first_items(1).map(line => Caution.unread_reopening(line))
 }
 
 test "verdicts, readings, late answers and extensions match the model's" (
@@ -415,16 +422,20 @@ fn events_of_changes(changes: Changes) -> List<Event> {
 
 test "reversing the rows of each second changes no verdict without a caution" (changes: Changes) {
   events = events_of_changes(changes)
-  audit = audit_essay(events.reversed().sorted_by(event => event.at))
-  expect audit.findings[0].verdict == audit_essay(events).findings[0].verdict
-    or audit.conflicts.any(conflict => conflict is :tie(_, _) | :repeat(_, _))
+  changed = events.reversed().sorted_by(event => event.at)
+  expect audit_essay(changed).findings[0].verdict == audit_essay(events).findings[0].verdict
+    or essay_cautions(changed).any(caution => caution is :tie(_, _) | :repeated_extension(_, _))
 }
 
-test "changes that each have their own second get no caution, unless an end has no start" (
+test "changes in their own seconds get a caution only for a needless end or an unread reopening" (
   changes: Changes,
 ) {
-  expect audit_essay(events_of_changes(changes.map(change => (change.0, true)))).conflicts
-    .all(conflict => conflict is :no_lockout(_) | :no_pause(_))
+  for caution in essay_cautions(events_of_changes(changes.map(change => (change.0, true)))) {
+    expect caution is :readmit_without_lockout(_)
+      | :resume_without_pause(_)
+      | :reopening_without_lock(_)
+      | :unread_reopening(_)
+  }
 }
 
 // `copied` says which rows a second export also has. Its copies come after the first's.
@@ -434,9 +445,9 @@ fn expect_copies_are_harmless_or_flagged(events: [Event], copied: [Bool]) {
     if copied.get(index) != false { both.push(Event { ..event, line: both.size }) }
   }
 
-  audit = audit_essay(both.sorted_by(event => event.at))
-  expect audit.findings[0].verdict == audit_essay(events).findings[0].verdict
-    or audit.conflicts.any(conflict => conflict is :tie(_, _) | :repeat(_, _))
+  changed = both.sorted_by(event => event.at)
+  expect audit_essay(changed).findings[0].verdict == audit_essay(events).findings[0].verdict
+    or essay_cautions(changed).any(caution => caution is :tie(_, _) | :repeated_extension(_, _))
 }
 
 test "joining overlapping exports changes no verdict without a caution" (

@@ -2,9 +2,8 @@
 import printf
 import time
 import unicode
-import ./conflicts { Conflict, MissingEvent }
+import ./cautions { Caution }
 import ./cutoffs { Cutoff, Lateness }
-import ./doubts { Doubt }
 import ./events { Seconds }
 import ./extensions { Extension, Outcome }
 import ./findings { Finding, Verdict }
@@ -157,39 +156,35 @@ fn add_finding(edit out: Text, finding: Finding, timeline: Timeline, grace: Seco
   for extension in finding.extensions { add_extension(edit out, extension) }
 }
 
-table missing_text(missing: MissingEvent) -> Str {
-  :resume  => "is an answer during a pause, so the log may lack a resume"
-  :readmit => "is an answer during a lockout, so the log may lack a readmit"
-  :reopen  => "opens a section that had closed, so the log may lack a reopen"
-}
-
-fn conflict_text(conflict: Conflict) -> Text {
-  match conflict {
-    :missing(event, line) => "line {line} {missing_text(event)}"
+fn caution_text(caution: Caution) -> Text {
+  match caution {
+    :answer_in_pause(line) =>
+      "line {line} is an answer during a pause, so the log may lack a resume"
+    :answer_in_lockout(line) => {
+      "line {line} is an answer during a lockout, so the log may lack a readmit"
+    }
+    :open_after_closing(line) => {
+      "line {line} opens a section that had closed, so the log may lack a reopen"
+    }
     :tie(line, next) => {
       "lines {line} and {next} are in the same second, and their order may decide the verdict"
     }
-    :repeat(line, first) => {
+    :repeated_extension(line, first) => {
       "line {line} repeats the extension on line {first}, and may be only a copy"
     }
-    :no_lockout(line) => {
+    :readmit_without_lockout(line) => {
       "line {line} is a readmit with no lockout in force, so the log may lack a lockout"
     }
-    :no_pause(line) => {
+    :resume_without_pause(line) => {
       "line {line} is a resume with no pause in force, so the log may lack a pause"
     }
     :other_capitals(line) => "line {line} names this sitting in other capitals, and was left out"
-    :retake(line) => {
+    :long_silence(line) => {
       "line {line} follows over 4 hours of silence with a section open, so the log may hold a retake"
     }
-    :no_opening(line) => {
+    :heartbeat_without_opening(line) => {
       "line {line} is a heartbeat before its section opened, so the log may lack an open"
     }
-  }
-}
-
-fn doubt_text(doubt: Doubt) -> Text {
-  match doubt {
     :shared_time(seconds) => {
       "two or more sections were showing at once for {length(seconds)}, so that time may be in the wrong section"
     }
@@ -199,19 +194,19 @@ fn doubt_text(doubt: Doubt) -> Text {
     :answer_after_submission(line) => {
       "line {line} is an answer after its section was submitted, so it may be lost, or the log may lack a reopen"
     }
-    :no_lock(line) => "line {line} reopens a section that was open, so the log may lack a lock"
-    :failed_page(line) => {
+    :reopening_without_lock(line) =>
+      "line {line} reopens a section that was open, so the log may lack a lock"
+    :heartbeat_after_failed_page(line) => {
       "line {line} is a healthy heartbeat long after a failed page, so the questions may not have loaded"
     }
   }
 }
 
 fn add_sitting(edit out: Text, review: Review, grace: Seconds) {
-  Review { id, is_logged, audit } = review
+  Review { id, is_logged, audit, cautions } = review
   period = "{clock(audit.timeline.start)} to {clock(audit.timeline.end)}"
   add_line(edit out, "{id.student}, {id.exam}: {if is_logged { period } else { "not in the log" }}")
-  for conflict in audit.conflicts { add_line(edit out, "  Caution: {conflict_text(conflict)}.") }
-  for doubt in audit.doubts { add_line(edit out, "  Caution: {doubt_text(doubt)}.") }
+  for caution in cautions { add_line(edit out, "  Caution: {caution_text(caution)}.") }
 
   for finding in audit.findings {
     out.add("\n")
