@@ -1,14 +1,14 @@
 // Signs that a log is damaged, or can't settle a verdict. The report prints each above the
 // verdicts, which are reached without them.
-part specs/cautions, proofs/cautions
+part specs/cautions
 
 import ./events { Action, Event, Phase, Seconds }
 import ./facts { follows_failed_page, follows_long_silence, follows_submission, is_first }
 import ./facts { is_in_order, lacks_lock, lacks_opening, lacks_start }
 import ./findings { Finding }
 import ./history { History }
-import ./state { State, allows_as_log_does, keeps_reflecting }
-import ./timeline { Second, Timeline }
+import ./recap { Recap, Standing }
+import ./timeline { Second }
 
 const max_silence: Seconds = 4 * 60 * 60
 
@@ -48,7 +48,8 @@ pub fn find(
     }
   }
 
-  var found = contradictions(events) + ties(events) + repeated_extensions(events)
+  Recap { standings, shared_seconds } = Recap(events, timeout)
+  var found = contradictions(events, standings) + ties(events) + repeated_extensions(events)
   if end_without_start(events, :lockout, :readmit) is some(line) {
     found.push(:readmit_without_lockout(line))
   }
@@ -58,36 +59,38 @@ pub fn find(
   }
 
   if miscased_line is some(line) { found.push(:other_capitals(line)) }
-  if after_long_silence(events) is some(line) { found.push(:long_silence(line)) }
+  if after_long_silence(events, standings) is some(line) { found.push(:long_silence(line)) }
   if heartbeat_without_opening(events) is some(line) {
     found.push(:heartbeat_without_opening(line))
   }
 
-  shared = shared_seconds(events, timeout)
-  if shared > timeout { found.push(:shared_time(shared)) }
+  if shared_seconds > timeout { found.push(:shared_time(shared_seconds)) }
   if findings.filter_map(finding => unread_reopening(finding, events)).min() is some(index) {
     found.push(:unread_reopening(events[index].line))
   }
 
   if answer_after_submission(events) is some(line) { found.push(:answer_after_submission(line)) }
-  if reopening_without_lock(events) is some(line) { found.push(:reopening_without_lock(line)) }
-  if heartbeat_after_failed_page(events, timeout) is some(line) {
+  if reopening_without_lock(events, standings) is some(line) {
+    found.push(:reopening_without_lock(line))
+  }
+
+  if heartbeat_after_failed_page(events, standings, timeout) is some(line) {
     found.push(:heartbeat_after_failed_page(line))
   }
 
   found
 }
 
-// Returns a caution if the event shouldn't have been possible in this state.
-fn contradiction(event: Event, state: State) -> Caution? {
-  :in_section(section, action) = event.action else return none
-  if state.phase(section) == :closed {
+// Returns a caution if the event shouldn't have been possible as things stood.
+fn contradiction(event: Event, standing: Standing) -> Caution? {
+  :in_section(_, action) = event.action else return none
+  if standing.phase == :closed {
     return if action is :open { :open_after_closing(event.line) } else { none }
   }
 
   if action is not :answer(_, _) { return none }
-  if state.is_locked_out { return :answer_in_lockout(event.line) }
-  if state.is_paused { :answer_in_pause(event.line) } else { none }
+  if standing.is_locked_out { return :answer_in_lockout(event.line) }
+  if standing.is_paused { :answer_in_pause(event.line) } else { none }
 }
 
 table is_same_contradiction(one: Caution, other: Caution) -> Bool {
@@ -98,20 +101,15 @@ table is_same_contradiction(one: Caution, other: Caution) -> Bool {
 }
 
 // Returns the first contradiction of each kind, in the order of their events.
-fn contradictions(events: [Event]) -> List<Caution> {
+fn contradictions(events: [Event], standings: [Standing]) -> List<Caution> {
   claim every caution in result {
     caution is :answer_in_pause(_) | :answer_in_lockout(_) | :open_after_closing(_)
   }
 
-  // Devices don't matter here.
-  var state = State.new(heartbeat_timeout: 0), found = List<Caution>()
-  for event in events {
-    if contradiction(event, state) is some(caution)
-        and not found.any(earlier => is_same_contradiction(earlier, caution)) {
-      found.push(caution)
-    }
-
-    state.apply(event)
+  var found = List<Caution>()
+  for index, event in events {
+    caution = contradiction(event, standings[index]) else continue
+    if not found.any(earlier => is_same_contradiction(earlier, caution)) { found.push(caution) }
   }
 
   found
@@ -201,25 +199,18 @@ fn end_without_start(events: [Event], start: Action, end: Action) -> Int? {
 }
 
 // Returns the line of the first event that comes after too long a silence with a section open.
-fn after_long_silence(events: [Event]) -> Int? {
+fn after_long_silence(events: [Event], standings: [Standing]) -> Int? {
+  proved require recap.are_true_to(standings, events)
+
   claim every line: Int {
     (result == line) == is_first(events, line, index => follows_long_silence(events, index))
   }
 
-  var state = State.new(heartbeat_timeout: 0)
-  for index, event in events {
-    invariant every section: Text {
-      (state.phase(section) == :closed) == facts.is_closed(events[..index], section)
-        and (state.phase(section) == :open) == facts.is_open(events[..index], section)
-    }
-
+  for index in 1..events.size {
     invariant every earlier in 0..index { not follows_long_silence(events, earlier) }
 
-    if not state.open_sections.is_empty() and event.at - events[index - 1].at > max_silence {
-      return event.line
-    }
-
-    state.apply(event)
+    silence = events[index].at - events[index - 1].at
+    if silence > max_silence and standings[index].is_any_open { return events[index].line }
   }
 
   none
@@ -256,38 +247,6 @@ fn heartbeat_without_opening(events: [Event]) -> Int? {
   }
 
   none
-}
-
-// Adds up the working seconds in which devices were showing two or more open sections.
-fn shared_seconds(events: [Event], timeout: Seconds) -> Int {
-  proved require is_in_order(events)
-
-  claim result == facts.shared_seconds(events, timeout)
-
-  var now = events.first()?.at else return 0
-  var state = State.new(timeout), seconds = 0
-  for index, event in events {
-    // The state agrees with the log so far, as it does in the replay.
-    invariant state.heartbeat_timeout == timeout and state.reflects(events[..index], now)
-    invariant now == events[max(index - 1, 0)].at
-    invariant seconds == facts.shared_before(events, now, timeout)
-
-    spec since = now
-    spec before = state
-    while now < event.at {
-      invariant since <= now <= event.at and seconds == facts.shared_before(events, now, timeout)
-
-      end = state.next_expiry(now, event.at)
-      proof span_is_alike(state, events, index, now, end)
-      if state.is_shared(now) { seconds += end - now }
-      now = end
-    }
-
-    state.apply(event)
-    proof keeps_reflecting(before, state, events, index, since)
-  }
-
-  seconds
 }
 
 // Returns the index of the reopening that ended the section's last cutoff, if the section was then
@@ -352,18 +311,15 @@ fn answer_after_submission(events: [Event]) -> Int? {
 
 // Returns the line of the first reopening of a section that was open. One in the same second as a
 // reopening that did open that section is only a copy, whichever comes first.
-fn reopening_without_lock(events: [Event]) -> Int? {
+fn reopening_without_lock(events: [Event], standings: [Standing]) -> Int? {
+  proved require recap.are_true_to(standings, events)
+
   claim every line: Int {
     (result == line) == is_first(events, line, index => lacks_lock(events, index))
   }
 
-  var state = State.new(heartbeat_timeout: 0), opened = Set<(Text, Second)>()
+  var opened = Set<(Text, Second)>()
   for index, event in events {
-    invariant every section: Text {
-      (state.phase(section) == :closed) == facts.is_closed(events[..index], section)
-        and (state.phase(section) == :open) == facts.is_open(events[..index], section)
-    }
-
     invariant every section: Text, at: Second {
       opened.has((section, at)) == any earlier in 0..index {
         facts.reopens(events[earlier], section)
@@ -372,13 +328,9 @@ fn reopening_without_lock(events: [Event]) -> Int? {
       }
     }
 
-    // A heartbeat changes no section's phase, and most events are heartbeats.
-    if event.action is :in_section(_, :heartbeat(_, _)) { continue }
-    if event.action is :in_section(section, :reopen) and state.phase(section) != :open {
+    if event.action is :in_section(section, :reopen) and standings[index].phase != :open {
       opened.add((section, event.at))
     }
-
-    state.apply(event)
   }
 
   events.first_where(event => {
@@ -388,19 +340,16 @@ fn reopening_without_lock(events: [Event]) -> Int? {
 
 // Returns the line of the first healthy heartbeat for an open section whose latest page or answer
 // is a failed page from more than the timeout before.
-fn heartbeat_after_failed_page(events: [Event], timeout: Seconds) -> Int? {
+fn heartbeat_after_failed_page(events: [Event], standings: [Standing], timeout: Seconds) -> Int? {
+  proved require recap.are_true_to(standings, events)
+
   claim every line: Int {
     (result == line) == is_first(events, line, index => follows_failed_page(events, index, timeout))
   }
 
   // `failures` has the index of each section's latest page or answer, if that's a failed page.
-  var state = State.new(heartbeat_timeout: 0), failures = Map<Text, Int>()
+  var failures = Map<Text, Int>()
   for index, event in events {
-    invariant every section: Text {
-      (state.phase(section) == :closed) == facts.is_closed(events[..index], section)
-        and (state.phase(section) == :open) == facts.is_open(events[..index], section)
-    }
-
     invariant every section: Text {
       if failures.get(section) is some(failure) {
         facts.is_standing_failure(events[..index], failure, section)
@@ -419,12 +368,10 @@ fn heartbeat_after_failed_page(events: [Event], timeout: Seconds) -> Int? {
       :page(_, true) | :answer(_, _) => _ = failures.swap_remove(section)
       :heartbeat(_, true) => {
         failed_at = events[failures.get(section) else continue].at
-        if event.at - failed_at > timeout and state.phase(section) == :open { return event.line }
+        if event.at - failed_at > timeout and standings[index].phase == :open { return event.line }
       }
       else => {}
     }
-
-    state.apply(event)
   }
 
   none

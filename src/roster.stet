@@ -4,6 +4,7 @@ import ./cautions { Caution }
 import ./facts
 import ./findings { Audit, Policy }
 import ./log { Sittings }
+import ./recap
 
 // A sitting with allowances is reviewed even if the log has none of its rows.
 pub data Review { id: SittingId, is_logged: Bool, audit: Audit, cautions: List<Caution> }
@@ -62,9 +63,7 @@ pub fn Roster.new(
     if not is_wanted(id, student) { continue }
     events = sittings.get(id) else []
     audit = findings.audit(sections, events, policy)
-    proof if not events.is_empty() {
-      cautions.misplaced_is_shared(audit.timeline, events, timeout)
-    }
+    proof if not events.is_empty() { recap.misplaced_is_shared(audit.timeline, events, timeout) }
 
     miscased_line = left_out_lines.get(id.folded())
     found = cautions.find(events, audit.findings, policy.heartbeat_timeout, miscased_line)

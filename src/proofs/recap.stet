@@ -1,5 +1,5 @@
 // Why adding up spans between events and expiries counts the shared seconds.
-part of cautions
+part of recap
 
 // No event comes and no signal expires inside the span, so all of it is shared or none is.
 proof fn span_is_alike(state: State, events: [Event], index: Int, start: Int, end: Int) {
