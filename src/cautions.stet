@@ -6,7 +6,7 @@ import ./events { Action, Event, Phase, Seconds }
 import ./facts { follows_failed_page, follows_long_silence, follows_submission, is_first }
 import ./facts { is_in_order, lacks_lock, lacks_opening, lacks_start }
 import ./findings { Finding }
-import ./history { History }
+import ./history { Reopening }
 import ./recap { Recap, Standing }
 import ./timeline { Second }
 
@@ -43,7 +43,9 @@ pub fn find(
 
   claim follow_their_rules(result, events, timeout)
   claim every finding in findings {
-    if finding.cutoffs_reopen_in_order() and finding.guesses_unused_time(events) {
+    if finding.cutoffs_reopen_in_order()
+        and finding.has_logged_readings(events)
+        and finding.guesses_unused_time(events) {
       any caution in result { caution is :unread_reopening(_) }
     }
   }
@@ -65,7 +67,7 @@ pub fn find(
   }
 
   if shared_seconds > timeout { found.push(:shared_time(shared_seconds)) }
-  if findings.filter_map(finding => unread_reopening(finding, events)).min() is some(index) {
+  if findings.filter_map(finding => unread_reopening(finding)?.index).min() is some(index) {
     found.push(:unread_reopening(events[index].line))
   }
 
@@ -249,30 +251,14 @@ fn heartbeat_without_opening(events: [Event]) -> Int? {
   none
 }
 
-// Returns the index of the reopening that ended the section's last cutoff, if the section was then
-// submitted with time missing, and no reading shows how much that reopening offered.
-fn unread_reopening(finding: Finding, events: [Event]) -> Int? {
-  claim if finding.cutoffs_reopen_in_order() and finding.guesses_unused_time(events) {
-    result is not none
-  }
-
+// Returns the reopening that ended the section's last cutoff, if the section was then submitted
+// with time missing, and no reading shows how much that reopening offered.
+fn unread_reopening(finding: Finding) -> Reopening? {
   if finding.verdict is not :submitted(_) | :short_and_submitted(_, _) { return none }
-  lock = (try finding.cutoffs.last()).lock
-  reopened_at = lock.reopened_at else panic("a submission closed it later")
-  submission = History(events, finding.section).final_closure() else panic("it was submitted")
-  is_read = events.any(event => {
-    event.action is :in_section(name, :timer(_))
-      and name == finding.section
-      and reopened_at <= event.at <= submission.at
-  })
+  reopening = (try finding.cutoffs.last()).lock.reopening else panic("a submission closed it later")
 
-  if is_read { return none }
-
-  reopening = Action.in_section(finding.section, :reopen)
-  lock_index = events.find_where(event => event.line == lock.line) else panic("it's in the log")
-  offset =
-    events[lock_index..].find_where(event => event.action == reopening) else panic("it reopened")
-  lock_index + offset
+  // A finding has no readings from after the second of its final submission.
+  if finding.readings.any(reading => reading.at >= reopening.at) { none } else { reopening }
 }
 
 // Returns the line of the first answer to a section that a submission closed in an earlier second.

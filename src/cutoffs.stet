@@ -27,7 +27,7 @@ pub spec fn is_logged(answer: Answer, section: Str, events: [Event]) -> Bool {
 }
 
 pub spec fn is_just_after(answer: Answer, lock: Closure, window: Int) -> Bool {
-  had_reopened = lock.reopened_at is some(at) and at < answer.at
+  had_reopened = lock.reopening?.at is some(at) and at < answer.at
   lock.at <= answer.at <= lock.at + window and not had_reopened
 }
 

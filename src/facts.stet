@@ -3,8 +3,8 @@
 part proofs/facts
 
 import ./events { Action, Event }
-import ./history { Closure }
-import ./timeline { Activity, Second, Timeline }
+import ./history { Closure, Reopening }
+import ./timeline { Activity, Timeline }
 
 pub spec fn is_in_order(events: [Event]) -> Bool {
   every index in 1..events.size { events[index - 1].at <= events[index].at }
@@ -46,15 +46,16 @@ pub spec fn is_open(past: [Event], section: Str) -> Bool {
   has_opened and not is_closed(past, section)
 }
 
-// The time of the section's first reopening from this index on.
-pub spec fn next_reopening(events: [Event], from: Int, section: Str) -> Second? {
+// The section's first reopening from this index on.
+pub spec fn next_reopening(events: [Event], from: Int, section: Str) -> Reopening? {
   decreases events.size - from
   claim if from >= 0 {
     (result is none) == every index in from..events.size { not reopens(events[index], section) }
   }
 
   event = try events.get(from)
-  if reopens(event, section) { event.at } else { next_reopening(events, from + 1, section) }
+  if reopens(event, section) { return Reopening { at: event.at, index: from } }
+  next_reopening(events, from + 1, section)
 }
 
 // The closure that begins with the event at this index, if that's a lock or a submission of a
@@ -66,14 +67,14 @@ pub spec fn closure_at(events: [Event], index: Int, section: Str) -> Closure? {
     at: event.at,
     line: event.line,
     ending: if event.action is :in_section(_, :lock) { :locked } else { :submitted },
-    reopened_at: next_reopening(events, index + 1, section),
+    reopening: next_reopening(events, index + 1, section),
   }
 }
 
 // The closure that begins at this index, if it's a submission that no reopening follows.
 pub spec fn final_submission_at(events: [Event], index: Int, section: Str) -> Closure? {
   closure = try closure_at(events, index, section)
-  if closure.ending == :submitted and closure.reopened_at is none { closure } else { none }
+  if closure.ending == :submitted and closure.reopening is none { closure } else { none }
 }
 
 // The section closed in or before this second, and no closure ended in this second or later.
@@ -81,11 +82,11 @@ pub spec fn is_closed_for_good_by(events: [Event], section: Str, second: Int) ->
   has_closed = any index in 0..events.size {
     closure_at(events, index, section) is some(closure)
       and closure.at <= second
-      and closure.reopened_at is none
+      and closure.reopening is none
   }
 
   has_closed and every index in 0..events.size {
-    if closure_at(events, index, section)?.reopened_at is some(at) { at < second }
+    if closure_at(events, index, section)?.reopening?.at is some(at) { at < second }
   }
 }
 
@@ -357,6 +358,10 @@ pub spec fn extended_in(events: [Event], section: Str, now: Int) -> Int {
 // What the event says was left on the section's timer, if it's a reading of that.
 pub spec fn reading_of(event: Event, section: Str) -> Int? {
   if event.action is :in_section(name, :timer(left)) and name == section { left } else { none }
+}
+
+pub spec fn is_read_in(events: [Event], section: Str, now: Int) -> Bool {
+  any event in events { event.at == now and reading_of(event, section) is not none }
 }
 
 pub spec fn lowest_reading_in(events: [Event], section: Str, now: Int) -> Int? {

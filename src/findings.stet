@@ -144,10 +144,15 @@ pub spec fn Finding.cutoffs_reopen_in_order(self) -> Bool {
   }
 }
 
+// Each of its readings is in a second in which the log has one.
+pub spec fn Finding.has_logged_readings(self, events: [Event]) -> Bool {
+  every reading in @readings { facts.is_read_in(events, @section, reading.at) }
+}
+
 // It calls time unused after a cutoff, with no reading in or after the second of its reopening.
 pub spec fn Finding.guesses_unused_time(self, events: [Event]) -> Bool {
   @verdict is :submitted(_) | :short_and_submitted(_, _) and any cutoff in @cutoffs {
-    cutoff.lock.reopened_at is some(reopened_at) and every event in events {
+    cutoff.lock.reopening?.at is some(reopened_at) and every event in events {
       event.at < reopened_at or facts.reading_of(event, @section) is none
     }
   }
@@ -224,6 +229,7 @@ fn examine(
   claim result.has_exact_late_answers(events, policy.late_window)
   claim result.has_exact_extensions(events)
   claim result.cutoffs_reopen_in_order()
+  claim result.has_logged_readings(events)
 
   var finding = Finding { section, allowance, verdict: :no_allowance }
   history = History(events, section)
@@ -263,6 +269,7 @@ pub fn audit(allowances: Map<Text, Allowance>, events: [Event], policy: Policy) 
       and finding.has_exact_late_answers(events, policy.late_window)
       and finding.has_exact_extensions(events)
       and finding.cutoffs_reopen_in_order()
+      and finding.has_logged_readings(events)
   }
 
   claim every section: Text {

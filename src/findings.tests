@@ -358,10 +358,10 @@ test "every four events around a reading, with and without ties, match the model
   }
 }
 
-type Reopening { wait: Short, is_extended: Bool, is_cut_off: Bool }
-type Reopenings = List<Reopening> where it.size <= 4
+type Reentry { wait: Short, is_extended: Bool, is_cut_off: Bool }
+type Reentries = List<Reentry> where it.size <= 4
 
-test "a cutoff and any few reopenings match the model" (reopenings: Reopenings, extra: Short) {
+test "a cutoff and any few reopenings match the model" (reopenings: Reentries, extra: Short) {
   var steps: List<Step> = [essay_step(0, :page), essay_step(1, :lock)]
   for reopening in reopenings {
     if reopening.is_extended { steps.push(essay_step(1, :extension)) }

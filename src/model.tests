@@ -4,7 +4,7 @@ import ./cutoffs { Answer, Cutoff }
 import ./events { Action, Event, SectionAction }
 import ./extensions { Extension, Outcome }
 import ./findings { Verdict }
-import ./history { Closure }
+import ./history { Closure, Reopening }
 import ./timeline { Activity, Label, Second }
 import ./timer { Reading }
 
@@ -161,13 +161,16 @@ pub data Sitting {
   is_timer_running: List<Bool>,
 }
 
-pub data Entry { at: Second, line: Int, action: SectionAction }
+pub data Entry { at: Second, line: Int, index: Int, action: SectionAction }
 
 pub fn Sitting.new(events: [Event], seconds: [Activity], section: Str, allowed: Int) -> Sitting {
-  log = events.filter_map(event => {
-    :in_section(name, action) = event.action else return none
-    if name == section { Entry { at: event.at, line: event.line, action } } else { none }
-  })
+  var log = List<Entry>()
+  for index, event in events {
+    :in_section(name, action) = event.action else continue
+    if name == section {
+      log.push(Entry { at: event.at, line: event.line, index, action })
+    }
+  }
 
   start = events.first()?.at else 0
   is_timer_running = List.filled_by(seconds.size, offset => {
@@ -192,11 +195,12 @@ fn Sitting.closures(self) -> List<Closure> {
     previous = @log[..index].last_where(other => other.action is :lock | :submit | :reopen)
     if previous?.action is some(:lock | :submit) { continue }
 
+    next = @log[index..].first_where(other => other.action is :reopen)
     closures.push(Closure {
       at: entry.at,
       line: entry.line,
       ending: if entry.action is :lock { :locked } else { :submitted },
-      reopened_at: @log[index..].first_where(other => other.action is :reopen)?.at,
+      reopening: next.map(other => Reopening { at: other.at, index: other.index }),
     })
   }
 
@@ -209,7 +213,7 @@ fn Sitting.extended_in(self, now: Int) -> Int {
 
 // Returns the reading that counts in this second.
 fn Sitting.reading_in(self, now: Int) -> Reading? {
-  if @closures().any(closure => closure.reopened_at is none and closure.at < now) { return none }
+  if @closures().any(closure => closure.reopening is none and closure.at < now) { return none }
   candidates = @log.filter_map(entry => {
     :timer(left) = entry.action else return none
     if entry.at == now { Reading { at: entry.at, line: entry.line, left } } else { none }
@@ -245,7 +249,7 @@ fn Sitting.timer_at(self, closure: Closure) -> Int? {
 
 // Returns the seconds, up to `last`, in which something counts as arriving while it was closed.
 fn closed_seconds(closure: Closure, last: Int) -> List<Int> {
-  List.filled_by((closure.reopened_at else last) - closure.at + 1, offset => closure.at + offset)
+  List.filled_by((closure.reopening?.at else last) - closure.at + 1, offset => closure.at + offset)
 }
 
 pub fn Sitting.cutoffs(self, window: Int) -> List<Cutoff> {
@@ -282,7 +286,7 @@ pub fn Sitting.extensions(self) -> List<Extension> {
       .first_where(closure => closed_seconds(closure, @start + @seconds.size).has(entry.at))
     outcome: Outcome = match during {
       none => :in_time
-      some(closure) => if closure.reopened_at is none { :never_reopened } else { :reopened }
+      some(closure) => if closure.reopening is none { :never_reopened } else { :reopened }
     }
 
     extensions.push(Extension { at: entry.at, line: entry.line, length, outcome })
@@ -296,7 +300,7 @@ pub fn Sitting.verdict(self) -> Verdict {
   if missing <= 0 { return :given }
 
   closures = @closures().reversed()
-  if closures.is_empty() or closures[0].reopened_at is not none {
+  if closures.is_empty() or closures[0].reopening is not none {
     has_opened = @log.any(entry => entry.action is not :heartbeat(_, _) | :extension(_) | :timer(_))
     return if has_opened { :unfinished(missing) } else { :not_opened }
   }
@@ -312,7 +316,8 @@ pub fn Sitting.verdict(self) -> Verdict {
   var counted = List<Extension>()
   for index in 1..closures.size {
     closure = closures[index]
-    last_second = max(closure.reopened_at else panic("it closed again"), closures[index - 1].at - 1)
+    last_second =
+      max(closure.reopening?.at else panic("it closed again"), closures[index - 1].at - 1)
     granted = @extensions().filter(extension => closure.at <= extension.at <= last_second)
     if granted.is_empty() { break }
     for extension in granted { counted.push_unique(extension) }
@@ -332,7 +337,7 @@ pub fn Sitting.verdict(self) -> Verdict {
 pub fn Sitting.unread_reopening(self) -> Int? {
   lock = (try @cutoffs(window: 0).last()).lock
   ending = @closures().last() else panic("a cutoff is a closure")
-  if ending.ending != :submitted or ending.reopened_at is not none { return none }
+  if ending.ending != :submitted or ending.reopening is not none { return none }
   if @owed_at(@start + @seconds.size) <= 0 { return none }
 
   reopening = @log.first_where(entry => entry.line > lock.line and entry.action is :reopen)

@@ -126,7 +126,12 @@ fn add_cutoff(edit out: Text, cutoff: Cutoff) {
     add_line(edit out, "      Not listed: {count} from after the late window.")
   }
 
-  ending = if lock.reopened_at is some(at) { "Reopened at {clock(at)}." } else { "Never reopened." }
+  ending = if lock.reopening?.at is some(at) {
+    "Reopened at {clock(at)}."
+  } else {
+    "Never reopened."
+  }
+
   add_line(edit out, "      {ending}")
 }
 

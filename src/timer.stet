@@ -23,7 +23,7 @@ pub type Timer {
   extended: Int = 0,
   lowest: Reading? = none,
   is_closing: Bool = false,
-  readings: List<Reading> = [],
+  pub readonly readings: List<Reading> = [],
   // The time left at each lock or submission, from the first reading on.
   closings: Map<Second, Int> = Map(),
 }
@@ -37,8 +37,12 @@ pub fn Timer.new(events: [Event], section: Str, allowed: Int) -> Timer {
     }
   }
 
+  claim every reading in result.readings { facts.is_read_in(events, section, reading.at) }
+
   var timer = Timer { left: allowed }
   for index, event in events {
+    invariant every reading in timer.readings { facts.is_read_in(events, section, reading.at) }
+    invariant if timer.lowest is some(reading) { facts.is_read_in(events, section, reading.at) }
     invariant if is_in_order(events) and events.get(index)?.at is some(now) {
       timer.left == facts.timer_entering(events, section, allowed, now)
         and timer.has_recorded(events[..index], section, now)

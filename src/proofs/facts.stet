@@ -42,9 +42,9 @@ proof fn next_reopening_is_no_later(events: [Event], from: Int, later: Int, sect
   require is_in_order(events) and 0 <= from <= later
   decreases events.size - from
 
-  claim if next_reopening(events, later, section) is some(limit) {
+  claim if next_reopening(events, later, section)?.at is some(limit) {
     from < events.size
-      and next_reopening(events, from, section) is some(at)
+      and next_reopening(events, from, section)?.at is some(at)
       and events[from].at <= at <= limit
   }
 
