@@ -45,10 +45,3 @@ pub fn find(section: Str, events: [Event], history: History) -> List<Extension> 
     Extension { at: event.at, line: event.line, length, outcome: outcome(event.at, history) }
   })
 }
-
-// Adds up the extensions that were granted from `start` on, and that the student could have used.
-pub fn usable_since(start: Second, granted: [Extension]) -> i128 {
-  granted
-    .filter(extension => extension.at >= start and extension.outcome != :never_reopened)
-    .sum(extension => i128(extension.length))
-}

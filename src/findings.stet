@@ -7,19 +7,11 @@ import ./facts
 import ./history { Closure, History }
 import ./replay
 import ./timeline { Timeline }
-import ./timer { Reading, Timer, tolerance }
+import ./timer { Reading, Timer }
+import ./verdicts { Verdict, judge }
 
 // `late_window` is how long after a cutoff an answer counts as just after it.
 pub data Policy { heartbeat_timeout: Seconds, late_window: Seconds }
-
-pub type Verdict =
-  | given
-  | short(Int)
-  | short_and_submitted(shortfall: Int, unused: Int)
-  | submitted(unused: Int)
-  | unfinished(missing: Int)  // The log ends with the section open.
-  | not_opened
-  | no_allowance
 
 pub data Finding {
   section: Text,
@@ -158,60 +150,6 @@ pub spec fn Finding.guesses_unused_time(self, events: [Event]) -> Bool {
   }
 }
 
-// Returns how much of the allowance a student who submitted could have had, if the log doesn't show
-// the timer. That's taken to be all of it, unless each reopening since the last cutoff came with
-// an extension, and together those were shorter than the time owed.
-fn offered_time(allowed: Int, history: History, last_cutoff: Cutoff?, granted: [Extension]) -> Int {
-  cutoff = last_cutoff else return allowed
-  first = history.closures.find(cutoff.lock) else panic("a cutoff is one of the closures")
-  for index in first + 1..history.closures.size {
-    (closure, next) = (history.closures[index - 1], history.closures[index])
-    is_limited = granted.any(extension => {
-      closure.includes(extension.at) or closure.at <= extension.at < next.at
-    })
-
-    if not is_limited { return allowed }
-  }
-
-  extended = extensions.usable_since(cutoff.lock.at, granted)
-  if extended < cutoff.owed { allowed - cutoff.owed + Int(extended) } else { allowed }
-}
-
-fn judge(allowed: Int, working: Int, history: History, timer: Timer, offered: Int) -> Verdict {
-  claim (result == :given) == (working >= allowed)
-  claim if working < allowed and history.final_closure()?.ending == :locked {
-    result is :short(shortfall) and working + shortfall == allowed
-  }
-
-  // The office is never asked to make up more than is missing.
-  claim if result is :short(shortfall) | :short_and_submitted(shortfall, _) {
-    0 < shortfall <= allowed - working
-  }
-
-  if working >= allowed { return :given }
-
-  missing = allowed - working
-  closure = history.final_closure() else {
-    return if history.phase == :open { :unfinished(missing) } else { :not_opened }
-  }
-
-  match closure.ending {
-    :locked => :short(missing)
-    :submitted if timer.left_at(closure.at) is some(left) => {
-      if missing - left > tolerance {
-        :short_and_submitted(missing - left, left)
-      } else {
-        :submitted(missing)
-      }
-    }
-    :submitted if offered < allowed => {
-      unused = max(offered - working, 0)
-      :short_and_submitted(missing - unused, unused)
-    }
-    :submitted => :submitted(missing)
-  }
-}
-
 fn examine(
   section: Str,
   allowance: Allowance?,
@@ -242,8 +180,9 @@ fn examine(
   answers = cutoffs.answers_to(section, events)
   finding.cutoffs =
     cutoffs.find(section, allowed, history.closures, answers, timeline, timer, policy.late_window)
-  offered = offered_time(allowed, history, finding.cutoffs.last(), finding.extensions)
-  finding.verdict = judge(allowed, timeline.total(section, :working), history, timer, offered)
+  working = timeline.total(section, :working)
+  finding.verdict =
+    judge(allowed, working, history, timer, finding.cutoffs.last(), finding.extensions)
   finding
 }
 

@@ -3,10 +3,10 @@
 import ./cutoffs { Answer, Cutoff }
 import ./events { Action, Event, SectionAction }
 import ./extensions { Extension, Outcome }
-import ./findings { Verdict }
 import ./history { Closure, Reopening }
 import ./timeline { Activity, Label, Second }
 import ./timer { Reading }
+import ./verdicts { Verdict }
 
 pub type Section = essay | quiz
 pub type Device = laptop | phone

@@ -6,10 +6,11 @@ import ./cautions { Caution }
 import ./cutoffs { Cutoff, Lateness }
 import ./events { Seconds }
 import ./extensions { Extension, Outcome }
-import ./findings { Finding, Verdict }
+import ./findings { Finding }
 import ./roster { Review, Roster }
 import ./timeline { Cause, Label, Second, Timeline }
 import ./timer { Reading }
+import ./verdicts { Verdict }
 
 fn length(seconds: Int) -> Text { "{seconds / 60}m {(seconds % 60).zero_pad(2)}s" }
 

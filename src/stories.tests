@@ -3,8 +3,9 @@
 // unlike the model, nothing here decides what a signal means or how long it lasts.
 import time
 import ./allowances { Allowance, SittingId }
-import ./findings { Policy, Verdict }
+import ./findings { Policy }
 import ./log
+import ./verdicts { Verdict }
 
 type Doing = thinking | paused | locked_out | paused_and_locked_out | cut_off
 type Link = healthy | failing | disconnected
