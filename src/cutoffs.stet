@@ -130,11 +130,3 @@ pub fn Cutoff.lateness(self, answer: Answer) -> Lateness {
   if @owed > 0 and delay <= @owed { return :within_owed }
   if @on_timer is some(left) and delay <= left { :within_timer } else { :beyond }
 }
-
-// Says whether the report lists the cutoff. One that's within the grace is too small to follow up,
-// unless an answer arrived just after it, since such an answer is never left out.
-pub fn Cutoff.needs_follow_up(self, grace: Seconds) -> Bool {
-  claim result != (@owed <= grace and (@on_timer else 0) <= grace and @late_answers.size == 0)
-
-  @owed > grace or (@on_timer is some(left) and left > grace) or not @late_answers.is_empty()
-}

@@ -227,43 +227,3 @@ pub fn audit(allowances: Map<Text, Allowance>, events: [Event], policy: Policy) 
     sections.map(section => examine(section, allowances.get(section), events, timeline, policy))
   Audit { timeline, findings }
 }
-
-// No grace hides a cutoff if the log has an answer just after it.
-pub proof fn grace_hides_no_late_answer(
-  allowances: Map<Text, Allowance>,
-  events: [Event],
-  policy: Policy,
-  grace: Seconds,
-) {
-  require facts.is_in_order(events)
-
-  claim if audit(allowances, events, policy) returns found {
-    every finding in found.findings {
-      every cutoff in finding.cutoffs {
-        every answer: Answer {
-          if cutoffs.is_logged(answer, finding.section, events)
-              and cutoffs.is_just_after(answer, cutoff.lock, policy.late_window) {
-            cutoff.needs_follow_up(grace)
-          }
-        }
-      }
-    }
-  }
-}
-
-pub proof fn zero_grace_covers_nothing(
-  allowances: Map<Text, Allowance>,
-  events: [Event],
-  policy: Policy,
-) {
-  require facts.is_in_order(events)
-
-  claim if audit(allowances, events, policy) returns found {
-    every finding in found.findings {
-      (every cutoff in finding.cutoffs { cutoff.needs_follow_up(0) })
-        and if finding.verdict is :short(shortfall) | :short_and_submitted(shortfall, _) {
-          shortfall > 0
-        }
-    }
-  }
-}

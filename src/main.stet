@@ -4,6 +4,7 @@ import io
 import system
 import ./allowances
 import ./findings { Policy }
+import ./grace { Grace }
 import ./log
 import ./report
 import ./roster { Roster }
@@ -55,7 +56,7 @@ fn run(options: Options) {
   sittings = load(options.log, "log", text => log.parse(text))
   policy = Policy { heartbeat_timeout: options.heartbeat_timeout, late_window: options.late_window }
   roster = Roster(granted, sittings, policy, options.student)
-  output = report.write(roster, options.grace, options.timeline)
+  output = report.write(roster, Grace(options.grace), options.timeline)
   io.with_stdout(add => add(output)) catch e {
     fail Failure { exit_code: lost_output, message: "the report is incomplete: {e}" }
   }

@@ -200,7 +200,7 @@ test "damaged input is reported on or refused" (in_log: Bool, position: u16, new
   granted = allowances.parse(allowances_text) catch _ { return }
   sittings = log.parse(log_text) catch _ { return }
   roster = Roster(granted, sittings, Policy { heartbeat_timeout: 60, late_window: 300 })
-  expect report.write(roster, grace: 0, shows_timeline: true).contains("Sections: ")
+  expect report.write(roster, Grace(0), shows_timeline: true).contains("Sections: ")
 }
 
 // Runs the tool on these rows, each under its header, and trusts every signal for `timeout`.

@@ -4,9 +4,9 @@ import time
 import unicode
 import ./cautions { Caution }
 import ./cutoffs { Cutoff, Lateness }
-import ./events { Seconds }
 import ./extensions { Extension, Outcome }
 import ./findings { Finding }
+import ./grace { Grace }
 import ./roster { Review, Roster }
 import ./timeline { Cause, Label, Second, Timeline }
 import ./timer { Reading }
@@ -35,20 +35,19 @@ fn label_text(label: Label) -> Text {
   }
 }
 
-fn is_within_grace(shortfall: Int, grace: Seconds) -> Bool { shortfall <= grace }
-
-fn shortfall_text(shortfall: Int, grace: Seconds) -> Text {
-  if is_within_grace(shortfall, grace) {
+fn shortfall_text(shortfall: Int, grace: Grace) -> Text {
+  if grace.covers(shortfall) {
     "short by {length(shortfall)}, within the grace"
   } else {
     "SHORT by {length(shortfall)}"
   }
 }
 
-fn verdict_text(verdict: Verdict, grace: Seconds) -> Text {
+fn verdict_text(verdict: Verdict, grace: Grace) -> Text {
   // A section is called SHORT just when its shortfall is more than the grace.
   claim result.starts_with("SHORT")
-    == (verdict is :short(shortfall) | :short_and_submitted(shortfall, _) and shortfall > grace)
+    == (verdict is :short(shortfall) | :short_and_submitted(shortfall, _)
+      and shortfall > grace.seconds)
 
   match verdict {
     :given => "the time was given"
@@ -148,7 +147,7 @@ fn add_extension(edit out: Text, extension: Extension) {
   add_line(edit out, "      {outcome_text(extension.outcome)}")
 }
 
-fn add_finding(edit out: Text, finding: Finding, timeline: Timeline, grace: Seconds) {
+fn add_finding(edit out: Text, finding: Finding, timeline: Timeline, grace: Grace) {
   add_line(edit out, "  {finding.section}: {verdict_text(finding.verdict, grace)}")
   for line in totals_table(finding, timeline).lines() {
     add_line(edit out, "    {line.trim_end()}")
@@ -156,7 +155,7 @@ fn add_finding(edit out: Text, finding: Finding, timeline: Timeline, grace: Seco
 
   add_readings(edit out, finding.readings)
   for cutoff in finding.cutoffs {
-    if cutoff.needs_follow_up(grace) { add_cutoff(edit out, cutoff) }
+    if not grace.hides(cutoff) { add_cutoff(edit out, cutoff) }
   }
 
   for extension in finding.extensions { add_extension(edit out, extension) }
@@ -208,7 +207,7 @@ fn caution_text(caution: Caution) -> Text {
   }
 }
 
-fn add_sitting(edit out: Text, review: Review, grace: Seconds) {
+fn add_sitting(edit out: Text, review: Review, grace: Grace) {
   Review { id, is_logged, audit, cautions } = review
   period = "{clock(audit.timeline.start)} to {clock(audit.timeline.end)}"
   add_line(edit out, "{id.student}, {id.exam}: {if is_logged { period } else { "not in the log" }}")
@@ -239,12 +238,12 @@ fn add_timeline(edit out: Text, timeline: Timeline) {
   out.add("\n")
 }
 
-fn summary(verdicts: [Verdict], grace: Seconds) -> Text {
+fn summary(verdicts: [Verdict], grace: Grace) -> Text {
   var short = 0, within = 0, given = 0, submitted = 0, undetermined = 0
   for verdict in verdicts {
     match verdict {
       :short(shortfall) | :short_and_submitted(shortfall, _) => {
-        if is_within_grace(shortfall, grace) { within += 1 } else { short += 1 }
+        if grace.covers(shortfall) { within += 1 } else { short += 1 }
       }
       :given => given += 1
       :submitted(_) => submitted += 1
@@ -253,11 +252,11 @@ fn summary(verdicts: [Verdict], grace: Seconds) -> Text {
   }
 
   var line = "Sections: {short} short, "
-  if grace > 0 { line.add("{within} within the grace of {grace}s, ") }
+  if grace.seconds > 0 { line.add("{within} within the grace of {grace.seconds}s, ") }
   line + "{given} given, {submitted} submitted early, {undetermined} undetermined."
 }
 
-pub fn write(roster: Roster, grace: Seconds, shows_timeline: Bool) -> Text {
+pub fn write(roster: Roster, grace: Grace, shows_timeline: Bool) -> Text {
   var out = "", verdicts = List<Verdict>()
   for review in roster.reviews {
     add_sitting(edit out, review, grace)

@@ -2,6 +2,7 @@
 // all different, so that no two can change places unnoticed.
 import server/scenarios
 import ./allowances
+import ./events { Seconds }
 import ./findings { Policy }
 import ./log
 import ./cases { Case, lines_with }
@@ -20,7 +21,7 @@ fn report_on(rows: [Str], sections: [Str] = ["essay"], grace: Seconds = 0) -> Te
 
   policy = Policy { heartbeat_timeout: 3600, late_window: 300 }
   roster = Roster(allowances.parse(allowances_csv), log.parse(log_csv), policy)
-  write(roster, grace, shows_timeline: false)
+  write(roster, Grace(grace), shows_timeline: false)
 }
 
 const start = "00:00 essay,pc,page,"
@@ -350,14 +351,14 @@ test "the earliest row in other capitals adds a caution to the report, and chang
   policy = Policy { heartbeat_timeout: 60, late_window: 300 }
   student: Text? = if is_for_one_student { "zoë" } else { none }
   renamed = Roster(granted, log.parse(renamed_csv), policy, student)
-  var expected = write(renamed, grace: 0, shows_timeline: true)
+  var expected = write(renamed, Grace(0), shows_timeline: true)
   if miscased.min() is some((_, line)) {
     caution = "Caution: line {line} names this sitting in other capitals, and was left out."
     expected = expected.replace("\n\n  essay:", "\n  {caution}\n\n  essay:")
   }
 
   roster = Roster(granted, log.parse(log_csv), policy, student)
-  expect write(roster, grace: 0, shows_timeline: true) == expected
+  expect write(roster, Grace(0), shows_timeline: true) == expected
 }
 
 // Returns the length, such as "1m 30s", that follows `marker` in the line, if that has one.
