@@ -2,7 +2,7 @@ import server/scenarios
 import ./allowances { Allowance }
 import ./cases { Case, lines_with }
 import ./events { SectionAction }
-import ./findings { Audit, Policy }
+import ./audits { Audit, Policy }
 import ./model { Device, Kind, Section, Short, Step }
 import ./ordinary { Part, Parts, complete_log, timed }
 
@@ -169,7 +169,7 @@ fn audit_of(events: [Event], timeout: Seconds) -> Audit {
 
   allowance = Allowance { standard: 20, extra: 10, rest: 0 }
   allowances = Map<Text, Allowance>.of_pairs([("essay", allowance), ("quiz", allowance)])
-  findings.audit(allowances, events, Policy { heartbeat_timeout: timeout, late_window: 9 })
+  audits.audit(allowances, events, Policy { heartbeat_timeout: timeout, late_window: 9 })
 }
 
 fn cautions_of(events: [Event], timeout: Seconds = 60) -> List<Caution> {

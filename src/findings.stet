@@ -1,17 +1,15 @@
-// Sets the time that each section gave beside the time that it should have.
+// Sets the time that a section gave beside the time that it should have.
+part specs/findings
+
 import ./allowances { Allowance }
 import ./cutoffs { Answer, Cutoff }
 import ./events { Event, Seconds }
 import ./extensions { Extension }
 import ./facts
 import ./history { Closure, History }
-import ./replay
 import ./timeline { Timeline }
 import ./timer { Reading, Timer }
 import ./verdicts { Verdict, judge }
-
-// `late_window` is how long after a cutoff an answer counts as just after it.
-pub data Policy { heartbeat_timeout: Seconds, late_window: Seconds }
 
 pub data Finding {
   section: Text,
@@ -22,140 +20,12 @@ pub data Finding {
   extensions: List<Extension> = [],
 }
 
-pub data Audit { timeline: Timeline, findings: List<Finding> }
-
-// The part of the allowance that the section's working seconds before `limit` leave uncovered.
-spec fn Finding.owed_at(self, limit: Int, timeline: Timeline) -> Int {
-  allowance = @allowance else return 0
-  allowance.standard + allowance.extra - timeline.count_before(limit, @section, :working)
-}
-
-// The time is called given just when none is missing. A section that's locked for good before then
-// is short by every missing second, whatever extensions were granted, and no shortfall is larger.
-spec fn Finding.has_fair_verdict(self, events: [Event], timeline: Timeline) -> Bool {
-  missing = @owed_at(timeline.end, timeline)
-  is_cut_short = missing > 0 and facts.is_locked_for_good(events, @section)
-  match @verdict {
-    :no_allowance => @allowance is none
-    :given => @allowance is not none and missing <= 0
-    :short(shortfall) => is_cut_short and shortfall == missing
-    :short_and_submitted(shortfall, unused) =>
-      not is_cut_short and shortfall > 0 and unused >= 0 and shortfall + unused == missing
-    :submitted(seconds) | :unfinished(seconds) =>
-      not is_cut_short and missing > 0 and seconds == missing
-    :not_opened => not is_cut_short and missing > 0
-  }
-}
-
-// What the log says was on the timer when the section closed, if it has an allowance.
-spec fn Finding.timer_at(self, closure: Closure, events: [Event]) -> Int? {
-  allowance = try @allowance
-  facts.timer_at(events, @section, allowance.standard + allowance.extra, closure.at)
-}
-
-// If the section ended in a submission with time missing and the timer known, the timer decides.
-spec fn Finding.is_judged_by_timer(self, events: [Event], timeline: Timeline) -> Bool {
-  missing = @owed_at(timeline.end, timeline)
-  every index in 0..events.size {
-    if facts.final_submission_at(events, index, @section) is some(submission)
-        and missing > 0
-        and @timer_at(submission, events) is some(left) {
-      if missing > left + 5 {
-        @verdict is :short_and_submitted(shortfall, unused)
-          and (shortfall, unused) == (missing - left, left)
-      } else {
-        @verdict is :submitted(unused) and unused == missing
-      }
-    }
-  }
-}
-
-// A student who submitted is never said to have given up much more time than a known timer held.
-spec fn Finding.has_fair_unused_time(self, events: [Event]) -> Bool {
-  :submitted(unused) | :short_and_submitted(_, unused) = @verdict else return true
-  every index in 0..events.size {
-    if facts.final_submission_at(events, index, @section) is some(submission)
-        and @timer_at(submission, events) is some(left) {
-      unused <= left + 5
-    }
-  }
-}
-
-// Its cutoffs are just the log's locks that closed the section while time was owed, or with over 5
-// seconds on a known timer.
-spec fn Finding.has_exact_cutoffs(self, events: [Event], timeline: Timeline) -> Bool {
-  none_is_lost = every index in 0..events.size {
-    if facts.closure_at(events, index, @section) is some(lock)
-        and lock.ending == :locked
-        and (@owed_at(lock.at, timeline) > 0 or (@timer_at(lock, events) else 0) > 5) {
-      any cutoff in @cutoffs { cutoff.lock == lock }
-    }
-  }
-
-  none_is_lost and every cutoff in @cutoffs {
-    left = @timer_at(cutoff.lock, events) else 0
-    cutoff.lock.ending == :locked
-      and (cutoff.owed > 0 or left > 5)
-      and cutoff.owed == max(@owed_at(cutoff.lock.at, timeline), 0)
-      and (if left > 5 { cutoff.on_timer == left } else { cutoff.on_timer is none })
-      and any index in 0..events.size { facts.closure_at(events, index, @section) == cutoff.lock }
-  }
-}
-
-// Each cutoff lists just the answers to its own section that arrived just after it.
-spec fn Finding.has_exact_late_answers(self, events: [Event], window: Int) -> Bool {
-  every cutoff in @cutoffs {
-    every answer: Answer {
-      cutoff.late_answers.has(answer)
-        == (cutoffs.is_logged(answer, @section, events)
-          and cutoffs.is_just_after(answer, cutoff.lock, window))
-    }
-  }
-}
-
-// It lists just the section's own extensions. One is said to make up for nothing just when the
-// section had closed for good, and so never if it reopened in that second or later.
-spec fn Finding.has_exact_extensions(self, events: [Event]) -> Bool {
-  none_is_lost = every event in events {
-    if event.action is :in_section(name, :extension(_)) and name == @section {
-      any extension in @extensions { extension.is_granted_by(event, @section) }
-    }
-  }
-
-  none_is_lost and every extension in @extensions {
-    (extension.outcome == :never_reopened)
-        == facts.is_closed_for_good_by(events, @section, extension.at)
-      and any event in events { extension.is_granted_by(event, @section) }
-  }
-}
-
-// No cutoff reopens after the last one does, so a reading since then is one since each of them.
-pub spec fn Finding.cutoffs_reopen_in_order(self) -> Bool {
-  every cutoff in @cutoffs {
-    @cutoffs.last() is some(last) and cutoff.lock.reopens_no_later_than(last.lock)
-  }
-}
-
-// Each of its readings is in a second in which the log has one.
-pub spec fn Finding.has_logged_readings(self, events: [Event]) -> Bool {
-  every reading in @readings { facts.is_read_in(events, @section, reading.at) }
-}
-
-// It calls time unused after a cutoff, with no reading in or after the second of its reopening.
-pub spec fn Finding.guesses_unused_time(self, events: [Event]) -> Bool {
-  @verdict is :submitted(_) | :short_and_submitted(_, _) and any cutoff in @cutoffs {
-    cutoff.lock.reopening?.at is some(reopened_at) and every event in events {
-      event.at < reopened_at or facts.reading_of(event, @section) is none
-    }
-  }
-}
-
-fn examine(
+pub fn examine(
   section: Str,
   allowance: Allowance?,
   events: [Event],
   timeline: Timeline,
-  policy: Policy,
+  late_window: Seconds,
 ) -> Finding {
   proved require facts.is_in_order(events)
 
@@ -164,7 +34,7 @@ fn examine(
   claim result.is_judged_by_timer(events, timeline)
   claim result.has_fair_unused_time(events)
   claim result.has_exact_cutoffs(events, timeline)
-  claim result.has_exact_late_answers(events, policy.late_window)
+  claim result.has_exact_late_answers(events, late_window)
   claim result.has_exact_extensions(events)
   claim result.cutoffs_reopen_in_order()
   claim result.has_logged_readings(events)
@@ -179,51 +49,9 @@ fn examine(
   finding.readings = timer.readings_until(history.final_closure())
   answers = cutoffs.answers_to(section, events)
   finding.cutoffs =
-    cutoffs.find(section, allowed, history.closures, answers, timeline, timer, policy.late_window)
+    cutoffs.find(section, allowed, history.closures, answers, timeline, timer, late_window)
   working = timeline.total(section, :working)
   finding.verdict =
     judge(allowed, working, history, timer, finding.cutoffs.last(), finding.extensions)
   finding
-}
-
-// Examines each section that has an allowance, and then any others that the log names.
-pub fn audit(allowances: Map<Text, Allowance>, events: [Event], policy: Policy) -> Audit {
-  proved require facts.is_in_order(events)
-
-  claim if not events.is_empty() {
-    result.timeline.start == events[0].at and result.timeline.end == events[events.size - 1].at
-  }
-
-  claim facts.is_true_to(result.timeline, events, policy.heartbeat_timeout)
-  claim every section, _ in allowances {
-    any finding in result.findings { finding.section == section }
-  }
-
-  claim every finding in result.findings {
-    finding.allowance == allowances.get(finding.section)
-      and finding.has_fair_verdict(events, result.timeline)
-      and finding.is_judged_by_timer(events, result.timeline)
-      and finding.has_fair_unused_time(events)
-      and finding.has_exact_cutoffs(events, result.timeline)
-      and finding.has_exact_late_answers(events, policy.late_window)
-      and finding.has_exact_extensions(events)
-      and finding.cutoffs_reopen_in_order()
-      and finding.has_logged_readings(events)
-  }
-
-  claim every section: Text {
-    result.timeline.seconds(section, :rest) <= (allowances.get(section)?.rest else 0)
-  }
-
-  rest = Map.of_pairs(allowances.map((section, allowance) => (section, allowance.rest)))
-  timeline = replay.rebuild(events, rest, policy.heartbeat_timeout)
-
-  var sections = Set.of(allowances.keys())
-  for event in events {
-    if event.action is :in_section(section, _) { sections.add(section) }
-  }
-
-  findings =
-    sections.map(section => examine(section, allowances.get(section), events, timeline, policy))
-  Audit { timeline, findings }
 }

@@ -1,3 +1,4 @@
+import ./audits { Audit, Policy, audit }
 import ./cautions { Caution }
 import ./events { Action, SectionAction }
 import ./model { Kind, Left, Short, Sitting, Step }
@@ -107,13 +108,13 @@ test "a cutoff that was made up is still listed, with the answers from while it 
 }
 
 test "an answer to the next section isn't late" {
-  audit = audit_essay([
+  found = audit_essay([
     Event { at: 0, line: 1, action: :in_section("essay", :lock) },
     Event { at: 5, line: 2, action: :in_section("quiz", answer("q")) },
   ])
 
-  expect audit.findings[0].verdict == :short(90)
-  expect audit.findings[0].cutoffs[0].late_answers.is_empty()
+  expect found.findings[0].verdict == :short(90)
+  expect found.findings[0].cutoffs[0].late_answers.is_empty()
 }
 
 test "each extension is told apart by when it was granted" {

@@ -1,10 +1,10 @@
 // The grace sets small shortfalls apart, and hides small cutoffs. It's applied to the findings as
 // they're worded. The audit never sees it, so it can change no label or number.
 import ./allowances { Allowance }
+import ./audits { Policy, audit }
 import ./cutoffs { Answer, Cutoff }
 import ./events { Event, Seconds }
 import ./facts
-import ./findings { Policy, audit }
 
 pub data Grace { seconds: Seconds }
 

@@ -3,7 +3,7 @@ import cli
 import io
 import system
 import ./allowances
-import ./findings { Policy }
+import ./audits { Policy }
 import ./grace { Grace }
 import ./log
 import ./report

@@ -3,7 +3,7 @@
 import server/scenarios
 import ./allowances
 import ./events { Seconds }
-import ./findings { Policy }
+import ./audits { Policy }
 import ./log
 import ./cases { Case, lines_with }
 

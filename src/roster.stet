@@ -1,8 +1,8 @@
 // Matches the log's sittings with their allowances, and audits each one that has any.
 import ./allowances { Allowances, SittingId }
+import ./audits { Audit, Policy }
 import ./cautions { Caution }
 import ./facts
-import ./findings { Audit, Policy }
 import ./log { Sittings }
 import ./recap
 
@@ -62,7 +62,7 @@ pub fn Roster.new(
   for id, sections in allowances {
     if not is_wanted(id, student) { continue }
     events = sittings.get(id) else []
-    audit = findings.audit(sections, events, policy)
+    audit = audits.audit(sections, events, policy)
     proof if not events.is_empty() { recap.misplaced_is_shared(audit.timeline, events, timeout) }
 
     miscased_line = left_out_lines.get(id.folded())

@@ -3,7 +3,7 @@
 // unlike the model, nothing here decides what a signal means or how long it lasts.
 import time
 import ./allowances { Allowance, SittingId }
-import ./findings { Policy }
+import ./audits { Policy }
 import ./log
 import ./verdicts { Verdict }
 
@@ -85,7 +85,7 @@ fn expect_story_is_told(scenes: [Scene], interval: Interval, allowance: Allowanc
   events =
     log.parse(log_of(seconds, interval)).get(SittingId { student: "ann", exam: "bio" }) else []
   policy = Policy { heartbeat_timeout: 60, late_window: 300 }
-  audit = findings.audit(Map.of_pairs([("essay", allowance)]), events, policy)
+  audit = audits.audit(Map.of_pairs([("essay", allowance)]), events, policy)
 
   worked = seconds.map(now => {
     now.doing == :thinking and (now.laptop == :healthy or now.phone == :healthy)
