@@ -258,16 +258,16 @@ fn summary(verdicts: [Verdict], grace: Grace) -> Text {
 
 pub fn write(roster: Roster, grace: Grace, shows_timeline: Bool) -> Text {
   var out = "", verdicts = List<Verdict>()
-  for review in roster.reviews {
+  roster.for_each_review(review => {
     add_sitting(edit out, review, grace)
     if shows_timeline { add_timeline(edit out, review.audit.timeline) }
     verdicts += review.audit.findings.map(finding => finding.verdict)
-  }
+  })
 
   add_line(edit out, summary(verdicts, grace))
-  if roster.left_out > 0 {
-    count = roster.left_out.with_noun("sitting", "sittings")
-    add_line(edit out, "Left out: {count} with no allowances.")
+  left_out = roster.left_out_count()
+  if left_out > 0 {
+    add_line(edit out, "Left out: {left_out.with_noun("sitting", "sittings")} with no allowances.")
   }
 
   timeout = roster.policy.heartbeat_timeout
