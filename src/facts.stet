@@ -54,8 +54,10 @@ pub spec fn next_reopening(events: [Event], from: Int, section: Str) -> Reopenin
   }
 
   event = try events.get(from)
-  if reopens(event, section) { return Reopening { at: event.at, index: from } }
-  next_reopening(events, from + 1, section)
+  if not reopens(event, section) { return next_reopening(events, from + 1, section) }
+
+  // A proof's lists can be of any length, but no real one is long enough to reach this bound.
+  Reopening { at: event.at, index: min(from, Int.max_value()) }
 }
 
 // The closure that begins with the event at this index, if that's a lock or a submission of a

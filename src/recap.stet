@@ -17,6 +17,7 @@ pub data Recap {
 }
 
 pub spec fn Standing.knows_open_sections(self, past: [Event], event: Event) -> Bool {
+  opaque
   @is_any_open == (any section: Text { facts.is_open(past, section) })
     and if event.action is :in_section(section, _) {
       (@phase == :open) == facts.is_open(past, section)
@@ -50,7 +51,10 @@ pub fn Recap.new(events: [Event], timeout: Seconds) -> Recap {
     // The state agrees with the log so far, as it does in the replay.
     invariant state.heartbeat_timeout == timeout and state.reflects(events[..index], now)
     invariant now == events[max(index - 1, 0)].at
-    invariant are_true_to(standings, events[..index])
+    invariant standings.size == index and every earlier in 0..index {
+      standings[earlier].knows_open_sections(events[..earlier], events[earlier])
+    }
+
     invariant shared == facts.shared_before(events, now, timeout)
 
     spec since = now
@@ -64,7 +68,12 @@ pub fn Recap.new(events: [Event], timeout: Seconds) -> Recap {
       now = end
     }
 
-    standings.push(Standing(state, event))
+    standing = Standing(state, event)
+    prove standing.knows_open_sections(events[..index], event) by {
+      prove state.open_sections.is_empty() or state.phase(state.open_sections[0]) == :open
+    }
+
+    standings.push(standing)
     state.apply(event)
     proof keeps_reflecting(before, state, events, index, since)
   }
