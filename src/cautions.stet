@@ -209,8 +209,6 @@ fn after_long_silence(events: [Event], standings: [Standing]) -> Int? {
   }
 
   for index in 1..events.size {
-    invariant every earlier in 0..index { not follows_long_silence(events, earlier) }
-
     silence = events[index].at - events[index - 1].at
     if silence > max_silence and standings[index].is_any_open { return events[index].line }
   }

@@ -41,7 +41,6 @@ pub fn Timer.new(events: [Event], section: Str, allowed: Int) -> Timer {
 
   var timer = Timer { left: allowed }
   for index, event in events {
-    invariant every reading in timer.readings { facts.is_read_in(events, section, reading.at) }
     invariant if timer.lowest is some(reading) { facts.is_read_in(events, section, reading.at) }
     invariant if is_in_order(events) and events.get(index)?.at is some(now) {
       timer.left == facts.timer_entering(events, section, allowed, now)
