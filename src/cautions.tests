@@ -1,54 +1,36 @@
 import server/scenarios
-import ./allowances { Allowance }
 import ./cases { Case, lines_with }
 import ./events { SectionAction }
-import ./audits { Audit, Policy }
-import ./model { Device, Kind, Section, Short, Step }
-import ./ordinary { Part, Parts, complete_log, timed }
-
-fn cautions_in(actions: [Action]) -> List<Caution> {
-  cautions_of(List.filled_by(actions.size, at => Event { at, line: at + 1, action: actions[at] }))
-}
-
-fn cautions_at_once(actions: [Action]) -> List<Caution> {
-  cautions_of(List.filled_by(actions.size, index => Event {
-    at: 0,
-    line: index + 1,
-    action: actions[index],
-  }))
-}
-
-const answer: Action = :in_section("essay", :answer("pc", "q"))
-const lock: Action = :in_section("essay", :lock)
+import ./model { Device, Kind, Section, Short, Step, step }
+import ./ordinary { Part, Parts, complete_log }
+import ./samples { Row, answer, audit_of, cautions_in, cautions_of, essay, extension, heartbeat }
+import ./samples { lock, open, quiz, reading, reopen, submit }
 
 test "an answer during a pause or a lockout is flagged once" {
-  expect cautions_in([:pause, answer, answer, :lockout, answer])
+  expect cautions_in([(0, :pause), (1, answer), (2, answer), (3, :lockout), (4, answer)])
     == [:answer_in_pause(2), :answer_in_lockout(5)]
-  expect cautions_in([:lockout, answer]) == [:answer_in_lockout(2)]
-  expect cautions_in([:pause, :resume, answer]).is_empty()
-  expect cautions_in([:lockout, :readmit, answer]).is_empty()
+  expect cautions_in([(0, :lockout), (1, answer)]) == [:answer_in_lockout(2)]
+  expect cautions_in([(0, :pause), (1, :resume), (2, answer)]).is_empty()
+  expect cautions_in([(0, :lockout), (1, :readmit), (2, answer)]).is_empty()
 }
 
 test "opening a closed section is flagged, but a late answer isn't" {
-  expect cautions_in([lock, answer, :in_section("essay", :open)]) == [:open_after_closing(3)]
-  expect cautions_in([each(Action.pause, :lockout), lock, answer]).is_empty()
+  expect cautions_in([(0, lock), (1, answer), (2, open)]) == [:open_after_closing(3)]
+  expect cautions_in([(0, each(Action.pause, :lockout)), (1, lock), (2, answer)]).is_empty()
 }
 
 test "each tie is flagged, but only between events that undo or compete with each other" {
-  submit = Action.in_section("essay", :submit)
-  expect cautions_at_once([:pause, lock, :resume, submit]) == [:tie(1, 3), :tie(2, 4)]
-  expect cautions_at_once([:pause, :readmit, lock, lock, :in_section("quiz", :submit)])
+  expect cautions_in([(0, :pause), (0, lock), (0, :resume), (0, submit)])
+    == [:tie(1, 3), :tie(2, 4)]
+  expect cautions_in([(0, :pause), (0, :readmit), (0, lock), (0, lock), (0, quiz(:submit))])
     == [:readmit_without_lockout(2)]
 }
 
 test "an extension is a repeat only for the same section, length and second" {
-  extension = Action.in_section("essay", :extension(60))
-  others: List<Action> = [
-    :in_section("quiz", :extension(60)),
-    :in_section("essay", :extension(120)),
-  ]
-  expect cautions_at_once([extension] + others + [extension]) == [:repeated_extension(4, 1)]
-  expect cautions_in([extension, extension]).is_empty()
+  minute = extension(60)
+  expect cautions_in([(0, minute), (0, quiz(:extension(60))), (0, extension(120)), (0, minute)])
+    == [:repeated_extension(4, 1)]
+  expect cautions_in([(0, minute), (1, minute)]).is_empty()
 }
 
 // Its sections have no allowances here, and so no cutoffs.
@@ -92,10 +74,11 @@ test "losing the start of any pause or lockout that took time gets a caution at 
 }
 
 test "an end is only a copy in the second of one that ended something of its own kind" {
-  expect cautions_at_once([:lockout, :readmit, :readmit]) == [:tie(1, 2)]
-  expect cautions_in([:lockout, :readmit, :readmit]) == [:readmit_without_lockout(3)]
-  expect cautions_at_once([:readmit, :readmit]) == [:readmit_without_lockout(1)]
-  expect cautions_at_once([:lockout, :readmit, :resume]) == [:tie(1, 2), :resume_without_pause(3)]
+  expect cautions_in([(0, :lockout), (0, :readmit), (0, :readmit)]) == [:tie(1, 2)]
+  expect cautions_in([(0, :lockout), (1, :readmit), (2, :readmit)]) == [:readmit_without_lockout(3)]
+  expect cautions_in([(0, :readmit), (0, :readmit)]) == [:readmit_without_lockout(1)]
+  expect cautions_in([(0, :lockout), (0, :readmit), (0, :resume)])
+    == [:tie(1, 2), :resume_without_pause(3)]
 }
 
 test "a retake gets a caution, wherever in a section the first try broke off" (
@@ -117,17 +100,16 @@ test "a retake gets a caution, wherever in a section the first try broke off" (
 }
 
 test "only the first silence of over four hours with a section open is flagged" {
-  expect cautions_of(timed([(0, answer), (14_400, answer), (14_401, answer), (14_401, lock)]))
+  expect cautions_in([(0, answer), (14_400, answer), (28_801, answer), (43_202, lock)])
     == [:long_silence(3)]
-  expect cautions_of(timed([(0, :pause), (14_401, :resume), (0, lock), (14_401, answer)]))
-    .is_empty()
+  expect cautions_in([(0, :pause), (14_401, :resume), (14_401, lock), (28_802, answer)]).is_empty()
 }
 
 test "a reading breaks a silence or follows one, as any row does, but isn't an opening" {
-  reading = Action.in_section("essay", :timer(60))
-  expect cautions_of(timed([(0, answer), (14_400, reading), (14_400, lock)])).is_empty()
-  expect cautions_of(timed([(0, answer), (14_401, reading)])) == [:long_silence(2)]
-  expect cautions_in([heartbeat_in("essay"), reading, lock]) == [:heartbeat_without_opening(1)]
+  expect cautions_in([(0, answer), (14_400, reading(60)), (28_800, lock)]).is_empty()
+  expect cautions_in([(0, answer), (14_401, reading(60))]) == [:long_silence(2)]
+  expect cautions_in([(0, heartbeat), (1, reading(60)), (2, lock)])
+    == [:heartbeat_without_opening(1)]
 }
 
 test "losing a section's opening gets a caution, if it would hide any heartbeat's work" (
@@ -139,57 +121,31 @@ test "losing a section's opening gets a caution, if it would hide any heartbeat'
     next = events[index + 1..].first_where(event => event.action is :in_section(_, _))
     if next?.action is not some(:in_section(_, :heartbeat(_, _))) { continue }
 
-    heartbeat = events.first_where(
+    first = events.first_where(
       event => event.action == :in_section(section, :heartbeat("pc", true))
     ) else panic("there's one after the opening")
     expect cautions_of(events[..index] + events[index + 1..])
-      .has(:heartbeat_without_opening(heartbeat.line))
+      .has(:heartbeat_without_opening(first.line))
   }
-}
-
-fn heartbeat_in(section: Str, is_healthy: Bool = true) -> Action {
-  :in_section(section, :heartbeat("pc", is_healthy))
 }
 
 test "a waiting room's heartbeats, and those that fail or lead nowhere, aren't flagged" {
   opening = each(SectionAction.open, :page("pc", true), :page("pc", false), :reopen)
-  expect cautions_in([heartbeat_in("essay"), :in_section("essay", opening), lock]).is_empty()
-  expect cautions_in([heartbeat_in("essay", false), heartbeat_in("quiz"), lock]).is_empty()
+  expect cautions_in([(0, heartbeat), (1, essay(opening)), (2, lock)]).is_empty()
+
+  failed = essay(:heartbeat("pc", false))
+  expect cautions_in([(0, failed), (1, quiz(:heartbeat("pc", true))), (2, lock)]).is_empty()
 }
 
 test "of two sections with no opening, the one with the earlier heartbeat is flagged" {
-  quiz_lock = Action.in_section("quiz", :lock)
-  expect cautions_in([heartbeat_in("quiz"), heartbeat_in("essay"), answer, quiz_lock])
+  quiz_heartbeat = quiz(:heartbeat("pc", true))
+  expect cautions_in([(0, quiz_heartbeat), (1, heartbeat), (2, answer), (3, quiz(:lock))])
     == [:heartbeat_without_opening(1)]
-}
-
-// Both sections allow 30 seconds.
-fn audit_of(events: [Event], timeout: Seconds) -> Audit {
-  require events.map(event => event.at).is_sorted()
-
-  allowance = Allowance { standard: 20, extra: 10, rest: 0 }
-  allowances = Map<Text, Allowance>.of_pairs([("essay", allowance), ("quiz", allowance)])
-  audits.audit(allowances, events, Policy { heartbeat_timeout: timeout, late_window: 9 })
-}
-
-fn cautions_of(events: [Event], timeout: Seconds = 60) -> List<Caution> {
-  require events.map(event => event.at).is_sorted()
-
-  find(events, audit_of(events, timeout).findings, timeout)
 }
 
 // An ordinary sitting can have ties, and losing a row can join two waits into a long silence.
 fn telling(cautions: [Caution]) -> List<Caution> {
   cautions.filter(caution => caution is not :tie(_, _) | :long_silence(_))
-}
-
-fn step(wait: Short, kind: Kind, section: Section = :essay, device: Device = :laptop) -> Step {
-  Step { wait, kind, section, device }
-}
-
-// The first step is on line 0.
-fn cautions_after(steps: [Step]) -> List<Caution> {
-  cautions_of(model.events_of(steps), timeout: 3)
 }
 
 fn expect_order_is_cheap_or_flagged(before: [Step], tied: [Step], after: [Step], timeout: Seconds) {
@@ -226,18 +182,18 @@ test "swapping any two rows of a second moves at most two timeouts of work witho
 }
 
 test "of two unread reopenings the earlier is named, and each section needs its own reading" {
-  steps = [
-    step(0, :lock),
-    step(0, :lock, :quiz),
-    step(1, :reopen, :quiz),
-    step(0, :reopen),
-    step(1, :submit),
-    step(0, :submit, :quiz),
+  rows: List<Row> = [
+    (0, lock),
+    (0, quiz(:lock)),
+    (1, quiz(:reopen)),
+    (1, reopen),
+    (2, submit),
+    (2, quiz(:submit)),
   ]
 
-  expect cautions_after(steps) == [:unread_reopening(2)]
-  expect cautions_after(steps + [step(0, :timer, :quiz)]) == [:unread_reopening(3)]
-  expect cautions_after(steps + [step(1, :timer, :quiz)]) == [:unread_reopening(2)]
+  expect cautions_in(rows) == [:unread_reopening(3)]
+  expect cautions_in(rows + [(2, quiz(:timer(0)))]) == [:unread_reopening(4)]
+  expect cautions_in(rows + [(3, quiz(:timer(0)))]) == [:unread_reopening(3)]
 }
 
 test "losing the reopening of a submitted section gets a caution, if it would hide an answer" (
@@ -260,9 +216,8 @@ test "losing the reopening of a submitted section gets a caution, if it would hi
 }
 
 test "an answer in the second of a reopening is after the submission only if its row comes first" {
-  expect cautions_after([step(0, :submit), step(1, :answer), step(0, :reopen)])
-    == [:answer_after_submission(1)]
-  expect cautions_after([step(0, :submit), step(1, :reopen), step(0, :answer)]).is_empty()
+  expect cautions_in([(0, submit), (1, answer), (1, reopen)]) == [:answer_after_submission(2)]
+  expect cautions_in([(0, submit), (1, reopen), (1, answer)]).is_empty()
 }
 
 test "losing any lock or submission that took time gets a caution at its reopening" (parts: Parts) {
@@ -277,12 +232,9 @@ test "losing any lock or submission that took time gets a caution at its reopeni
 }
 
 test "a reopening is only a copy in the second of one that opened its own section" {
-  open = step(0, :open)
-  expect cautions_after([open, step(1, :reopen), step(0, :lock), step(0, :reopen)])
-    == [:tie(1, 2), :tie(2, 3)]
-  expect cautions_after([open, step(1, :reopen), step(0, :reopen)]) == [:reopening_without_lock(1)]
-  expect cautions_after([open, step(1, :reopen, :quiz), step(0, :reopen)])
-    == [:reopening_without_lock(2)]
+  expect cautions_in([(0, open), (1, reopen), (1, lock), (1, reopen)]) == [:tie(2, 3), :tie(3, 4)]
+  expect cautions_in([(0, open), (1, reopen), (1, reopen)]) == [:reopening_without_lock(2)]
+  expect cautions_in([(0, open), (1, quiz(:reopen)), (1, reopen)]) == [:reopening_without_lock(3)]
 }
 
 test "if a page fails for good, at most two timeouts of work follow without a caution" (
@@ -309,14 +261,14 @@ test "if a page fails for good, at most two timeouts of work follow without a ca
 }
 
 test "a failed page stands until its own section's next page or answer, even through a closing" {
-  failed = [step(0, :failed_page)]
-  beat = [step(4, :heartbeat)]
-  expect cautions_after(failed + [step(0, :answer, :essay, :phone)] + beat).is_empty()
-  expect cautions_after(failed + [step(1, :failed_page), step(3, :heartbeat)]).is_empty()
-  expect cautions_after(failed + [step(0, :page, :quiz)] + beat)
-    == [:heartbeat_after_failed_page(2)]
-  expect cautions_after(failed + [step(0, :lock), step(0, :reopen)] + beat)
-    == [:tie(1, 2), :heartbeat_after_failed_page(3)]
+  failed = essay(:page("pc", false))
+  on_phone = essay(:answer("phone", "q"))
+  expect cautions_in([(0, failed), (0, on_phone), (4, heartbeat)], timeout: 3).is_empty()
+  expect cautions_in([(0, failed), (1, failed), (4, heartbeat)], timeout: 3).is_empty()
+  expect cautions_in([(0, failed), (0, quiz(:page("pc", true))), (4, heartbeat)], timeout: 3)
+    == [:heartbeat_after_failed_page(3)]
+  expect cautions_in([(0, failed), (0, lock), (0, reopen), (4, heartbeat)], timeout: 3)
+    == [:tie(2, 3), :heartbeat_after_failed_page(4)]
 }
 
 test "contradictions come in the log's order, then ties, and then repeats" with scenarios {

@@ -1,63 +1,38 @@
-import ./audits { Audit, Policy, audit }
+import ./audits { Policy, audit }
 import ./cautions { Caution }
-import ./events { Action, SectionAction }
-import ./model { Kind, Left, Short, Sitting, Step }
+import ./events { Action }
+import ./model { Kind, Left, Short, Sitting, Step, step }
+import ./samples { Row, answer, audit_of, cautions_of, essay, essay_finding, events_at }
+import ./samples { extension, heartbeat, lock, open, quiz, reading, reopen, submit }
 import ./timeline { Activity, Second }
 
-// Audits an essay that allows 90 seconds. The student's one page load, at second 0, is trusted
-// throughout.
-fn essay(log: [(Second, SectionAction)]) -> Finding {
-  var events: List<Event> = [
-    Event { at: 0, line: 0, action: :in_section("essay", :page("pc", true)) },
-  ]
-  for (at, action) in log {
-    events.push(Event { at, line: events.size, action: :in_section("essay", action) })
-  }
-
-  audit_essay(events).findings[0]
-}
-
-fn audit_essay(events: [Event]) -> Audit {
-  require events.map(event => event.at).is_sorted()
-
-  allowances =
-    Map<Text, Allowance>.of_pairs([("essay", Allowance { standard: 60, extra: 30, rest: 0 })])
-  audit(allowances, events, Policy { heartbeat_timeout: 1000, late_window: 40 })
-}
-
-fn essay_cautions(events: [Event]) -> List<Caution> {
-  require events.map(event => event.at).is_sorted()
-
-  cautions.find(events, audit_essay(events).findings, 1000)
-}
-
 test "a lock is judged to the second" {
-  expect essay([(60, :lock)]).verdict == :short(30)
-  expect essay([(89, :lock)]).verdict == :short(1)
-  expect essay([(90, :lock)]).verdict == :given
+  expect essay_finding([(60, lock)]).verdict == :short(30)
+  expect essay_finding([(89, lock)]).verdict == :short(1)
+  expect essay_finding([(90, lock)]).verdict == :given
 }
 
 test "the first of a lock and a submission says how the section ended" {
-  expect essay([(60, :lock), (60, :submit)]).verdict == :short(30)
-  expect essay([(60, :submit), (60, :lock)]).verdict == :submitted(30)
+  expect essay_finding([(60, lock), (60, submit)]).verdict == :short(30)
+  expect essay_finding([(60, submit), (60, lock)]).verdict == :submitted(30)
 }
 
 test "an extension after the lock makes up only the time for which the section reopened" {
-  extended: List<(Second, SectionAction)> = [(60, :lock), (65, :extension(30))]
-  expect essay(extended + [(95, :lock)]).verdict == :short(30)
-  expect essay(extended + [(70, :reopen), (95, :lock)]).verdict == :short(5)
-  expect essay(extended + [(70, :reopen), (100, :lock)]).verdict == :given
+  extended: List<Row> = [(60, lock), (65, extension(30))]
+  expect essay_finding(extended + [(95, lock)]).verdict == :short(30)
+  expect essay_finding(extended + [(70, reopen), (95, lock)]).verdict == :short(5)
+  expect essay_finding(extended + [(70, reopen), (100, lock)]).verdict == :given
 }
 
 test "a log that stops early settles nothing" {
-  expect essay([(40, :heartbeat("pc", true))]).verdict == :unfinished(50)
-  expect audit_essay([]).findings[0].verdict == :not_opened
+  expect essay_finding([(40, heartbeat)]).verdict == :unfinished(50)
+  expect audit_of([]).findings[0].verdict == :not_opened
 }
 
 test "a section with no allowance is reported after the others" {
-  findings = audit_essay([Event { at: 0, line: 1, action: :in_section("survey", :open) }]).findings
+  findings = audit_of(events_at([(0, :in_section("survey", :open))])).findings
   expect findings.map(finding => (finding.section, finding.verdict))
-    == [("essay", :not_opened), ("survey", :no_allowance)]
+    == [("essay", :not_opened), ("quiz", :not_opened), ("survey", :no_allowance)]
 }
 
 test "a pause that runs into the next section draws on that section's own rest" {
@@ -65,29 +40,21 @@ test "a pause that runs into the next section draws on that section's own rest" 
     ("essay", Allowance { standard: 60, extra: 0, rest: 10 }),
     ("quiz", Allowance { standard: 60, extra: 0, rest: 25 }),
   ])
-  log: List<(Second, Action)> = [
-    (0, :in_section("essay", :open)),
-    (0, :pause),
-    (4, :in_section("essay", :lock)),
-    (4, :in_section("quiz", :open)),
-    (50, :resume),
-  ]
-
-  events = log.map(((at, action)) => Event { at, line: 1, action })
+  events = events_at([(0, open), (0, :pause), (4, lock), (4, quiz(:open)), (50, :resume)])
   timeline = audit(allowances, events, Policy { heartbeat_timeout: 60, late_window: 40 }).timeline
   expect timeline.total("essay", :rest) == 4 and timeline.total("quiz", :rest) == 25
 }
 
-fn answer(question: Str) -> SectionAction { :answer("pc", question) }
+fn answer_to(question: Str) -> Action { essay(:answer("pc", question)) }
 
 test "late answers are listed from the second of the lock to the end of the window" {
-  finding = essay([
-    (59, answer("before")),
-    (60, answer("tied")),
-    (60, :lock),
-    (90, answer("owed")),
-    (100, answer("last")),
-    (101, answer("later")),
+  finding = essay_finding([
+    (59, answer_to("before")),
+    (60, answer_to("tied")),
+    (60, lock),
+    (90, answer_to("owed")),
+    (100, answer_to("last")),
+    (101, answer_to("later")),
   ])
 
   [cutoff] = finding.cutoffs else panic("there's one cutoff")
@@ -97,34 +64,36 @@ test "late answers are listed from the second of the lock to the end of the wind
 }
 
 test "a timely lock or a submission is no cutoff" {
-  expect essay([(90, :lock), (91, answer("q"))]).cutoffs.is_empty()
-  expect essay([(60, :submit), (61, answer("q"))]).cutoffs.is_empty()
+  expect essay_finding([(90, lock), (91, answer)]).cutoffs.is_empty()
+  expect essay_finding([(60, submit), (61, answer)]).cutoffs.is_empty()
 }
 
 test "a cutoff that was made up is still listed, with the answers from while it lasted" {
-  finding = essay([(60, :lock), (65, answer("a")), (70, :reopen), (71, answer("b")), (100, :lock)])
+  finding = essay_finding([
+    (60, lock),
+    (65, answer_to("a")),
+    (70, reopen),
+    (71, answer_to("b")),
+    (100, lock),
+  ])
   expect finding.verdict == :given
   expect finding.cutoffs.flat_map(cutoff => cutoff.late_answers.map(late => late.question)) == ["a"]
 }
 
 test "an answer to the next section isn't late" {
-  found = audit_essay([
-    Event { at: 0, line: 1, action: :in_section("essay", :lock) },
-    Event { at: 5, line: 2, action: :in_section("quiz", answer("q")) },
-  ])
-
+  found = audit_of(events_at([(0, lock), (5, quiz(:answer("pc", "q")))]))
   expect found.findings[0].verdict == :short(90)
   expect found.findings[0].cutoffs[0].late_answers.is_empty()
 }
 
 test "each extension is told apart by when it was granted" {
-  finding = essay([
-    (10, :extension(5)),
-    (60, :lock),
-    (70, :extension(5)),
-    (70, :reopen),
-    (75, :lock),
-    (75, :extension(30)),
+  finding = essay_finding([
+    (10, extension(5)),
+    (60, lock),
+    (70, extension(5)),
+    (70, reopen),
+    (75, lock),
+    (75, extension(30)),
   ])
 
   expect finding.extensions.map(extension => extension.outcome)
@@ -133,119 +102,109 @@ test "each extension is told apart by when it was granted" {
 }
 
 test "submitting doesn't waive the time that a brief reopening never offered" {
-  brief: List<(Second, SectionAction)> = [(60, :lock), (70, :reopen), (70, :extension(10))]
-  expect essay(brief + [(78, :submit)]).verdict == :short_and_submitted(20, 2)
-  expect essay(brief + [(85, :submit)]).verdict == :short_and_submitted(15, 0)
-  expect essay(brief + [(78, :submit), (79, :extension(20))]).verdict == :short_and_submitted(20, 2)
-  expect essay(brief + [(75, :extension(20)), (78, :submit)]).verdict == :submitted(22)
-  expect essay([(60, :lock), (70, :reopen), (78, :submit)]).verdict == :submitted(22)
+  brief: List<Row> = [(60, lock), (70, reopen), (70, extension(10))]
+  expect essay_finding(brief + [(78, submit)]).verdict == :short_and_submitted(20, 2)
+  expect essay_finding(brief + [(85, submit)]).verdict == :short_and_submitted(15, 0)
+  expect essay_finding(brief + [(78, submit), (79, extension(20))]).verdict
+    == :short_and_submitted(20, 2)
+  expect essay_finding(brief + [(75, extension(20)), (78, submit)]).verdict == :submitted(22)
+  expect essay_finding([(60, lock), (70, reopen), (78, submit)]).verdict == :submitted(22)
 }
 
 test "a second brief reopening doesn't waive it either, unless one of them had no limit" {
-  brief: List<(Second, SectionAction)> = [
-    (60, :lock),
-    (70, :reopen),
-    (70, :extension(10)),
-    (78, :submit),
-  ]
-  unlimited: List<(Second, SectionAction)> = [(60, :lock), (70, :reopen), (78, :submit)]
-  again: List<(Second, SectionAction)> = [(80, :extension(5)), (80, :reopen), (83, :submit)]
-  expect essay(brief + again).verdict == :short_and_submitted(15, 4)
-  expect essay(brief + [(80, :extension(20)), (80, :reopen), (83, :submit)]).verdict
+  brief: List<Row> = [(60, lock), (70, reopen), (70, extension(10)), (78, submit)]
+  unlimited: List<Row> = [(60, lock), (70, reopen), (78, submit)]
+  again: List<Row> = [(80, extension(5)), (80, reopen), (83, submit)]
+  expect essay_finding(brief + again).verdict == :short_and_submitted(15, 4)
+  expect essay_finding(brief + [(80, extension(20)), (80, reopen), (83, submit)]).verdict
     == :submitted(19)
-  expect essay(brief + [(80, :reopen), (83, :submit)]).verdict == :submitted(19)
-  expect essay(unlimited + again).verdict == :submitted(19)
+  expect essay_finding(brief + [(80, reopen), (83, submit)]).verdict == :submitted(19)
+  expect essay_finding(unlimited + again).verdict == :submitted(19)
 }
 
 test "a submission in the second of the reopening doesn't waive it" {
-  instant: List<(Second, SectionAction)> = [
-    (60, :lock),
-    (70, :extension(10)),
-    (70, :reopen),
-    (70, :submit),
-  ]
-  expect essay(instant).verdict == :short_and_submitted(20, 10)
-  expect essay(instant).extensions[0].outcome == :reopened
-  expect essay(instant + [(80, :extension(5)), (80, :reopen), (83, :submit)]).verdict
+  instant: List<Row> = [(60, lock), (70, extension(10)), (70, reopen), (70, submit)]
+  expect essay_finding(instant).verdict == :short_and_submitted(20, 10)
+  expect essay_finding(instant).extensions[0].outcome == :reopened
+  expect essay_finding(instant + [(80, extension(5)), (80, reopen), (83, submit)]).verdict
     == :short_and_submitted(15, 12)
 }
 
 test "a reopening on an extension of nothing offers nothing" {
-  expect essay([(60, :lock), (70, :extension(0)), (70, :reopen), (71, :submit)]).verdict
+  expect essay_finding([(60, lock), (70, extension(0)), (70, reopen), (71, submit)]).verdict
     == :short_and_submitted(29, 0)
 }
 
 test "a submission is short if over 5 seconds more is missing than the timer held" {
-  expect essay([(0, :timer(60)), (55, :submit)]).verdict == :short_and_submitted(30, 5)
-  expect essay([(0, :timer(60)), (65, :submit)]).verdict == :short_and_submitted(25, 0)
-  expect essay([(0, :timer(84)), (55, :submit)]).verdict == :short_and_submitted(6, 29)
-  expect essay([(0, :timer(60)), (1, :timer(84)), (55, :submit)]).verdict == :submitted(35)
-  expect essay([(0, :timer(500)), (55, :submit)]).verdict == :submitted(35)
-  expect essay([(0, :timer(60)), (90, :submit)]).verdict == :given
+  expect essay_finding([(0, reading(60)), (55, submit)]).verdict == :short_and_submitted(30, 5)
+  expect essay_finding([(0, reading(60)), (65, submit)]).verdict == :short_and_submitted(25, 0)
+  expect essay_finding([(0, reading(84)), (55, submit)]).verdict == :short_and_submitted(6, 29)
+  expect essay_finding([(0, reading(60)), (1, reading(84)), (55, submit)]).verdict == :submitted(35)
+  expect essay_finding([(0, reading(500)), (55, submit)]).verdict == :submitted(35)
+  expect essay_finding([(0, reading(60)), (90, submit)]).verdict == :given
 }
 
 test "the timer is known from the second of its first reading" {
-  expect essay([(55, :submit), (55, :timer(5))]).verdict == :short_and_submitted(30, 5)
-  expect essay([(55, :submit), (56, :timer(5))]).verdict == :submitted(35)
+  expect essay_finding([(55, submit), (55, reading(5))]).verdict == :short_and_submitted(30, 5)
+  expect essay_finding([(55, submit), (56, reading(5))]).verdict == :submitted(35)
 }
 
 test "an extension in the second of a submission isn't on the timer then" {
-  extended: List<(Second, SectionAction)> = [(0, :timer(60)), (55, :extension(30)), (55, :submit)]
-  expect essay(extended).verdict == :short_and_submitted(30, 5)
-  expect essay(extended + [(55, :timer(20))]).verdict == :short_and_submitted(35, 0)
+  extended: List<Row> = [(0, reading(60)), (55, extension(30)), (55, submit)]
+  expect essay_finding(extended).verdict == :short_and_submitted(30, 5)
+  expect essay_finding(extended + [(55, reading(20))]).verdict == :short_and_submitted(35, 0)
 }
 
 test "a known timer replaces the guess about a reopening, either way" {
-  brief: List<(Second, SectionAction)> = [(60, :lock), (70, :reopen), (70, :extension(10))]
-  expect essay(brief + [(70, :timer(30)), (78, :submit)]).verdict == :submitted(22)
-  expect essay([(60, :lock), (70, :reopen), (70, :timer(10)), (78, :submit)]).verdict
+  brief: List<Row> = [(60, lock), (70, reopen), (70, extension(10))]
+  expect essay_finding(brief + [(70, reading(30)), (78, submit)]).verdict == :submitted(22)
+  expect essay_finding([(60, lock), (70, reopen), (70, reading(10)), (78, submit)]).verdict
     == :short_and_submitted(20, 2)
 }
 
 // Returns what was owed at each cutoff, and what its line shows on the timer.
-fn cutoff_times(log: [(Second, SectionAction)]) -> List<(Int, Int?)> {
-  essay(log).cutoffs.map(cutoff => (cutoff.owed, cutoff.on_timer))
+fn cutoff_times(log: [Row]) -> List<(Int, Int?)> {
+  essay_finding(log).cutoffs.map(cutoff => (cutoff.owed, cutoff.on_timer))
 }
 
 test "a lock with over 5 seconds on a known timer is a cutoff, even if nothing is owed" {
-  expect cutoff_times([(0, :timer(100)), (94, :lock)]) == [(0, 6)]
-  expect cutoff_times([(0, :timer(100)), (95, :lock)]).is_empty()
-  expect cutoff_times([(0, :timer(100)), (94, :submit), (94, :lock)]).is_empty()
-  expect cutoff_times([(0, :timer(60)), (54, :lock)]) == [(36, 6)]
-  expect cutoff_times([(0, :timer(60)), (55, :lock)]) == [(35, none)]
+  expect cutoff_times([(0, reading(100)), (94, lock)]) == [(0, 6)]
+  expect cutoff_times([(0, reading(100)), (95, lock)]).is_empty()
+  expect cutoff_times([(0, reading(100)), (94, submit), (94, lock)]).is_empty()
+  expect cutoff_times([(0, reading(60)), (54, lock)]) == [(36, 6)]
+  expect cutoff_times([(0, reading(60)), (55, lock)]) == [(35, none)]
 }
 
 test "a lock is no cutoff for an extension in its own second, or for a later reading" {
-  expect cutoff_times([(0, :timer(90)), (90, :extension(60)), (90, :lock)]).is_empty()
-  expect cutoff_times([(9, :extension(60)), (90, :lock), (91, :reopen), (91, :timer(60))])
-    .is_empty()
+  expect cutoff_times([(0, reading(90)), (90, extension(60)), (90, lock)]).is_empty()
+  expect cutoff_times([(9, extension(60)), (90, lock), (91, reopen), (91, reading(60))]).is_empty()
 }
 
-fn lateness_of(log: [(Second, SectionAction)], answered_at: [Second]) -> List<cutoffs.Lateness> {
-  cutoff = essay(log + answered_at.map(at => (at, answer("q")))).cutoffs[0]
+fn lateness_of(log: [Row], answered_at: [Second]) -> List<cutoffs.Lateness> {
+  cutoff = essay_finding(log + answered_at.map(at => (at, answer))).cutoffs[0]
   cutoff.late_answers.map(late => cutoff.lateness(late))
 }
 
 test "a late answer is set against the time owed, and then against the timer that's shown" {
-  expect lateness_of([(0, :timer(100)), (80, :lock)], [90, 91, 100, 101])
+  expect lateness_of([(0, reading(100)), (80, lock)], [90, 91, 100, 101])
     == [:within_owed, :within_timer, :within_timer, :beyond]
 
   // Nothing is owed, so not even an answer in the lock's own second is within that.
-  expect lateness_of([(0, :timer(100)), (90, :lock)], [90]) == [:within_timer]
+  expect lateness_of([(0, reading(100)), (90, lock)], [90]) == [:within_timer]
 
   // The timer's 5 seconds aren't shown.
-  expect lateness_of([(0, :timer(70)), (88, :timer(6)), (89, :lock)], [90, 91])
+  expect lateness_of([(0, reading(70)), (88, reading(6)), (89, lock)], [90, 91])
     == [:within_owed, :beyond]
 }
 
 test "readings count until the second in which the section closed for good" {
-  finding = essay([
-    (60, :lock),
-    (65, :timer(30)),
-    (70, :reopen),
-    (80, :submit),
-    (80, :timer(20)),
-    (81, :timer(0)),
+  finding = essay_finding([
+    (60, lock),
+    (65, reading(30)),
+    (70, reopen),
+    (80, submit),
+    (80, reading(20)),
+    (81, reading(0)),
   ])
 
   expect finding.readings.map(reading => reading.at) == [65, 80]
@@ -323,19 +282,19 @@ test "verdicts, readings, late answers and extensions match the model's" (
   expect_findings_of_model(steps, extra, rest, window)
 
   // Most drawn logs have a reading, which would leave the guess about reopenings untried.
-  expect_findings_of_model(steps.filter(step => step.kind != :timer), extra, rest, window)
+  expect_findings_of_model(steps.filter(next => next.kind != :timer), extra, rest, window)
 }
 
 // Drawn logs seldom put a lock, an extension, a reopening and a submission in just the right order.
 test "every four events around a lock, with and without ties, match the model" {
   set_time_limit(120s)
   kinds: List<Kind> = [:lock, :submit, :reopen, :extension, :answer]
-  choices = kinds.flat_map(kind => [essay_step(0, kind), essay_step(2, kind)])
+  choices = kinds.flat_map(kind => [step(0, kind), step(2, kind)])
   first = each(choices)
   for second in choices {
     for third in choices {
       for fourth in choices {
-        steps = [essay_step(0, :page), first, second, third, fourth]
+        steps = [step(0, :page), first, second, third, fourth]
         expect_findings_of_model(steps, extra: 1, rest: 0, window: 2)
       }
     }
@@ -346,13 +305,13 @@ test "every four events around a lock, with and without ties, match the model" {
 test "every four events around a reading, with and without ties, match the model" {
   set_time_limit(120s)
   kinds: List<Kind> = [:lock, :submit, :reopen, :extension]
-  at_once = kinds.map(kind => essay_step(0, kind)) + [essay_reading(2), essay_reading(7)]
-  choices = at_once + at_once.map(step => Step { ..step, wait: 2 })
+  at_once = kinds.map(kind => step(0, kind)) + [essay_reading(2), essay_reading(7)]
+  choices = at_once + at_once.map(next => Step { ..next, wait: 2 })
   first = each(choices)
   for second in choices {
     for third in choices {
       for fourth in choices {
-        steps = [essay_step(0, :page), first, second, third, fourth]
+        steps = [step(0, :page), first, second, third, fourth]
         expect_findings_of_model(steps, extra: 9, rest: 0, window: 2)
       }
     }
@@ -363,11 +322,11 @@ type Reentry { wait: Short, is_extended: Bool, is_cut_off: Bool }
 type Reentries = List<Reentry> where it.size <= 4
 
 test "a cutoff and any few reopenings match the model" (reopenings: Reentries, extra: Short) {
-  var steps: List<Step> = [essay_step(0, :page), essay_step(1, :lock)]
+  var steps: List<Step> = [step(0, :page), step(1, :lock)]
   for reopening in reopenings {
-    if reopening.is_extended { steps.push(essay_step(1, :extension)) }
-    steps.push(essay_step(1, :reopen))
-    steps.push(essay_step(reopening.wait, if reopening.is_cut_off { :lock } else { :submit }))
+    if reopening.is_extended { steps.push(step(1, :extension)) }
+    steps.push(step(1, :reopen))
+    steps.push(step(reopening.wait, if reopening.is_cut_off { :lock } else { :submit }))
   }
 
   expect_findings_of_model(steps, extra, rest: 0, window: 2)
@@ -380,18 +339,18 @@ type Offers = List<Offer> where 1 <= it.size <= 3
 test "the time that no proctor offered stays short, however soon the student submits" (
   offers: Offers,
 ) {
-  var log: List<(Second, SectionAction)> = [(60, :lock)], now = 60
+  var log: List<Row> = [(60, lock)], now = 60
   for offer in offers {
     now += offer.wait
-    grant: List<(Second, SectionAction)> = [(now, :extension(offer.length)), (now, :reopen)]
+    grant: List<Row> = [(now, extension(offer.length)), (now, reopen)]
     log += if offer.is_reopened_first { grant.reversed() } else { grant }
     now += min(offer.uses, offer.length)
-    log.push((now, :submit))
+    log.push((now, submit))
   }
 
   offered = offers.sum(offer => Int(offer.length))
   used = offers.sum(offer => Int(min(offer.uses, offer.length)))
-  finding = essay(log)
+  finding = essay_finding(log)
   expect finding.verdict == :short_and_submitted(30 - offered, offered - used)
   expect finding.extensions.all(extension => extension.outcome == :reopened)
 }
@@ -401,10 +360,10 @@ test "readings never change the verdict on a section that was locked for good" (
   after: List<Step>,
 ) {
   // The reopening makes sure that it's the lock that closes the section.
-  closing = [essay_step(1, :reopen), essay_step(1, :lock)]
-  events = model.events_of(before + closing + after.filter(step => step.kind != :reopen))
-  expect audit_essay(events).findings[0].verdict
-    == audit_essay(model.without_readings(events)).findings[0].verdict
+  closing = [step(1, :reopen), step(1, :lock)]
+  events = model.events_of(before + closing + after.filter(next => next.kind != :reopen))
+  expect audit_of(events, timeout: 1000).findings[0].verdict
+    == audit_of(model.without_readings(events), timeout: 1000).findings[0].verdict
 }
 
 // The events that change a sitting until another one changes it back.
@@ -415,23 +374,23 @@ type Changes = List<(Change, Bool)> where it.size <= 20
 fn events_of_changes(changes: Changes) -> List<Event> {
   steps = changes.map(((change, is_later)) => {
     kind = Kind.from_name(change.name) else panic("every change is a kind")
-    essay_step(if is_later { 1 } else { 0 }, kind)
+    step(if is_later { 1 } else { 0 }, kind)
   })
 
-  model.events_of([essay_step(0, :page)] + steps + [essay_step(5, :lock)])
+  model.events_of([step(0, :page)] + steps + [step(5, :lock)])
 }
 
 test "reversing the rows of each second changes no verdict without a caution" (changes: Changes) {
   events = events_of_changes(changes)
   changed = events.reversed().sorted_by(event => event.at)
-  expect audit_essay(changed).findings[0].verdict == audit_essay(events).findings[0].verdict
-    or essay_cautions(changed).any(caution => caution is :tie(_, _) | :repeated_extension(_, _))
+  expect audit_of(changed).findings[0].verdict == audit_of(events).findings[0].verdict
+    or cautions_of(changed).any(caution => caution is :tie(_, _) | :repeated_extension(_, _))
 }
 
 test "changes in their own seconds get a caution only for a needless end or an unread reopening" (
   changes: Changes,
 ) {
-  for caution in essay_cautions(events_of_changes(changes.map(change => (change.0, true)))) {
+  for caution in cautions_of(events_of_changes(changes.map(change => (change.0, true)))) {
     expect caution is :readmit_without_lockout(_)
       | :resume_without_pause(_)
       | :reopening_without_lock(_)
@@ -443,12 +402,12 @@ test "changes in their own seconds get a caution only for a needless end or an u
 fn expect_copies_are_harmless_or_flagged(events: [Event], copied: [Bool]) {
   var both = copy events
   for index, event in events {
-    if copied.get(index) != false { both.push(Event { ..event, line: both.size }) }
+    if copied.get(index) != false { both.push(Event { ..event, line: both.size + 1 }) }
   }
 
   changed = both.sorted_by(event => event.at)
-  expect audit_essay(changed).findings[0].verdict == audit_essay(events).findings[0].verdict
-    or essay_cautions(changed).any(caution => caution is :tie(_, _) | :repeated_extension(_, _))
+  expect audit_of(changed).findings[0].verdict == audit_of(events).findings[0].verdict
+    or cautions_of(changed).any(caution => caution is :tie(_, _) | :repeated_extension(_, _))
 }
 
 test "joining overlapping exports changes no verdict without a caution" (
@@ -463,8 +422,4 @@ test "joining overlapping exports changes no verdict without a caution" (
   expect_copies_are_harmless_or_flagged(events_of_changes(brief), copied)
 }
 
-fn essay_step(wait: Short, kind: Kind) -> Step {
-  Step { wait, kind, section: :essay, device: :laptop }
-}
-
-fn essay_reading(left: Left) -> Step { Step { ..essay_step(0, :timer), left } }
+fn essay_reading(left: Left) -> Step { Step { ..step(0, :timer), left } }

@@ -4,6 +4,7 @@ import ./cutoffs { Answer, Cutoff }
 import ./events { Action, Event, SectionAction }
 import ./extensions { Extension, Outcome }
 import ./history { Closure, Reopening }
+import ./samples { Row, events_at }
 import ./timeline { Activity, Label, Second }
 import ./timer { Reading }
 import ./verdicts { Verdict }
@@ -31,8 +32,12 @@ pub type Kind =
   | failed_heartbeat
   | answer
 
-// `left` is what a reading of the timer says.
+// A step comes `wait` seconds after the one before. `left` is what a reading of the timer says.
 pub data Step { wait: Short, kind: Kind, section: Section, device: Device, left: Left = 0 }
+
+pub fn step(wait: Short, kind: Kind, section: Section = :essay, device: Device = :laptop) -> Step {
+  Step { wait, kind, section, device }
+}
 
 fn Step.action(self) -> Action {
   device = @device.name
@@ -59,13 +64,13 @@ fn Step.action(self) -> Action {
 }
 
 pub fn events_of(steps: [Step]) -> List<Event> {
-  var events = List<Event>(), at = 0
-  for line, step in steps {
-    at += step.wait
-    events.push(Event { at, line, action: step.action() })
+  var rows = List<Row>(), now = 0
+  for next in steps {
+    now += next.wait
+    rows.push((now, next.action()))
   }
 
-  events
+  events_at(rows)
 }
 
 pub fn without_readings(events: [Event]) -> List<Event> {

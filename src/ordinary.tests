@@ -1,5 +1,6 @@
 // Generated logs of ordinary sittings, with no row lost.
 import ./events { Action, Event, SectionAction }
+import ./samples { Row, events_at }
 
 pub table Wait | seconds: Int {
   no_time      | 0
@@ -30,13 +31,18 @@ pub data Part {
 pub type Parts = List<Part> where it.size <= 3
 
 pub fn complete_log(parts: Parts) -> List<Event> {
-  var rows = List<(Int, Action)>(), is_paused = false, is_locked_out = false
+  var rows = List<Row>(), now = 0, is_paused = false, is_locked_out = false
   for number, part in parts {
     section = "part {number}"
     heartbeat = Action.in_section(section, :heartbeat("pc", true))
-    if part.has_waiting_room { rows.push((part.break_length, heartbeat)) }
+    if part.has_waiting_room {
+      now += part.break_length
+      rows.push((now, heartbeat))
+    }
+
     opening: SectionAction = if part.logs_opening { :open } else { :page("pc", true) }
-    rows.push((part.break_length, :in_section(section, opening)))
+    now += part.break_length
+    rows.push((now, :in_section(section, opening)))
     for (wait, doing) in part.doings {
       if doing == :pause { is_paused = not is_paused }
       if doing == :lockout { is_locked_out = not is_locked_out }
@@ -51,25 +57,17 @@ pub fn complete_log(parts: Parts) -> List<Event> {
         :submit_by_mistake => :in_section(section, :submit)
       }
 
-      rows.push((wait.seconds, action))
+      now += wait.seconds
+      rows.push((now, action))
       if doing is :get_cut_off | :submit_by_mistake {
-        rows.push((part.break_length, :in_section(section, :reopen)))
+        now += part.break_length
+        rows.push((now, :in_section(section, :reopen)))
       }
     }
 
-    rows.push((1, :in_section(section, if part.is_submitted { :submit } else { :lock })))
+    now += 1
+    rows.push((now, :in_section(section, if part.is_submitted { :submit } else { :lock })))
   }
 
-  timed(rows)
-}
-
-// Each row gives the seconds since the one before it. The first is on line 1.
-pub fn timed(rows: [(Int, Action)]) -> List<Event> {
-  var events = List<Event>(), at = 0
-  for (wait, action) in rows {
-    at += wait
-    events.push(Event { at, line: events.size + 1, action })
-  }
-
-  events
+  events_at(rows)
 }

@@ -1,22 +1,20 @@
-import ./events { Action, SectionAction }
+import ./events { SectionAction }
 import ./model { Short, Step }
+import ./samples { Row, essay, events_at, heartbeat, lock, page, quiz }
 import ./timeline { Span }
 
-fn essay_timeline(log: [(Second, Action)], rest: Seconds = 0) -> Timeline {
-  events = log.map(((at, action)) => Event { at, line: 1, action })
-  rebuild(events, Map.of_pairs([("essay", rest)]), 60)
+fn replayed(log: [Row], rest: Seconds = 0) -> Timeline {
+  rebuild(events_at(log), Map.of_pairs([("essay", rest)]), 60)
 }
 
-const page: Action = :in_section("essay", :page("laptop", true))
-const lock: Action = :in_section("essay", :lock)
-fn heartbeat(device: Str) -> Action { :in_section("essay", :heartbeat(device, true)) }
+const phone_heartbeat = essay(:heartbeat("phone", true))
 
 test "silence with healthy heartbeats is working time, and two devices don't double it" {
-  timeline = essay_timeline([
+  timeline = replayed([
     (0, page),
-    (30, heartbeat("phone")),
-    (60, heartbeat("laptop")),
-    (90, heartbeat("phone")),
+    (30, phone_heartbeat),
+    (60, heartbeat),
+    (90, phone_heartbeat),
     (150, lock),
   ])
 
@@ -25,13 +23,13 @@ test "silence with healthy heartbeats is working time, and two devices don't dou
 }
 
 test "a tab that's left on another section takes no time from the one being worked on" {
-  quiz = each(SectionAction.lock, :open, :extension(60))  // It's closed, open or yet to open.
-  old_tab = Action.in_section("quiz", :heartbeat("laptop", each(true, false)))
-  timeline = essay_timeline([
-    (0, :in_section("quiz", quiz)),
+  earlier = each(SectionAction.lock, :open, :extension(60))  // It's closed, open or yet to open.
+  old_tab = quiz(:heartbeat("pc", each(true, false)))
+  timeline = replayed([
+    (0, quiz(earlier)),
     (0, page),
     (1, old_tab),
-    (30, heartbeat("laptop")),
+    (30, heartbeat),
     (31, old_tab),
     (60, lock),
   ])
@@ -40,23 +38,23 @@ test "a tab that's left on another section takes no time from the one being work
 }
 
 test "the last section's final answer or page takes no time from the next" {
-  answer = Action.in_section("quiz", :answer("laptop", "q9"))
-  reload = Action.in_section("quiz", :page("laptop", true))
-  submit = Action.in_section("quiz", :submit)
+  answer = quiz(:answer("pc", "q9"))
+  reload = quiz(:page("pc", true))
+  submit = quiz(:submit)
   (first, second) = each((answer, submit), (submit, reload))
-  timeline = essay_timeline([(0, page), (1, first), (1, second), (30, lock)])
+  timeline = replayed([(0, page), (1, first), (1, second), (30, lock)])
   expect timeline.total("essay", :working) == 30
 }
 
 test "a gap before a reconnection is unavailable from the timeout on" {
-  timeline = essay_timeline([(0, page), (300, heartbeat("phone")), (310, lock)])
+  timeline = replayed([(0, page), (300, phone_heartbeat), (310, lock)])
   expect timeline.total("essay", :working) == 70
   expect timeline.total("essay", :unavailable(:offline)) == 240
 }
 
 test "a section's pauses share its permitted rest" {
-  log: List<(Second, Action)> = [(0, page), (5, :pause), (25, :resume), (30, :pause), (55, lock)]
-  timeline = essay_timeline(log, rest: 30)
+  log: List<Row> = [(0, page), (5, :pause), (25, :resume), (30, :pause), (55, lock)]
+  timeline = replayed(log, rest: 30)
   expect timeline.total("essay", :rest) == 30
   expect timeline.total("essay", :unavailable(:long_pause)) == 15
 }

@@ -1,9 +1,10 @@
 import ./events { Action }
+import ./samples { events_at }
 
 // Applies the actions at second 0, trusting each signal for 60 seconds.
 fn after(actions: [Action]) -> State {
   var state = State.new(60)
-  for action in actions { state.apply(Event { at: 0, line: 1, action }) }
+  for event in events_at(actions.map(action => (0, copy action))) { state.apply(event) }
   state
 }
 
