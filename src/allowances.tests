@@ -1,3 +1,6 @@
+import server/scenarios
+import ./cases { Case, lines_with }
+
 const header = "student,exam,section,standard_minutes,extra_time,rest_minutes\n"
 
 fn complaint(text: Str) -> Text {
@@ -60,3 +63,22 @@ test "a percentage is never more than half a second out, and a half goes up" (
 }
 
 fn percent_text(hundredths: Int) -> Text { "{hundredths / 100}.{(hundredths % 100).zero_pad(2)}%" }
+
+test "two thirds extra on an hour is 40 minutes" with scenarios {
+  report = Case {
+    allowances: ["ann,bio,essay,60,66.67%,0", "ann,bio,quiz,1,2.5%,0"],
+    log: [
+      "09:00:00,ann,bio,essay,pc,page,",
+      "10:00:00,ann,bio,essay,pc,heartbeat,ok",
+      "10:40:00,ann,bio,essay,,lock,",
+      "10:40:00,ann,bio,quiz,pc,page,",
+      "10:41:02,ann,bio,quiz,,lock,",
+    ],
+    timeout: 5400,
+  }.expect_report("two-thirds-extra")
+
+  expect lines_with(report, ["Allowed"]) == [
+    "Allowed      100m 00s  60m 00s standard + 40m 00s extra",
+    "Allowed      1m 02s  1m 00s standard + 0m 02s extra",
+  ]
+}

@@ -392,36 +392,6 @@ test "the cautions for a damaged log follow the others, in their own order" with
   expect_report("ann,bio,essay,60,50%,10", log_rows, stdout)
 }
 
-test "two thirds extra on an hour is 40 minutes" with scenarios {
-  log_rows = """
-    2026-05-04T09:00:00Z,ann,bio,essay,pc,page,
-    2026-05-04T10:00:00Z,ann,bio,essay,pc,heartbeat,ok
-    2026-05-04T10:40:00Z,ann,bio,essay,,lock,
-    2026-05-04T10:40:00Z,ann,bio,quiz,pc,page,
-    2026-05-04T10:41:02Z,ann,bio,quiz,,lock,
-    """
-  stdout = """
-    ann, bio: 2026-05-04 09:00:00 to 2026-05-04 10:41:02
-
-      essay: the time was given
-        Allowed      100m 00s  60m 00s standard + 40m 00s extra
-        Working      100m 00s
-        Rest           0m 00s  of 0m 00s permitted
-        Unavailable    0m 00s
-
-      quiz: the time was given
-        Allowed      1m 02s  1m 00s standard + 0m 02s extra
-        Working      1m 02s
-        Rest         0m 00s  of 0m 00s permitted
-        Unavailable  0m 00s
-
-    Sections: 0 short, 2 given, 0 submitted early, 0 undetermined.
-    Times are UTC. A device counts as offline 5400s after its last signal.
-
-    """
-  expect_report("ann,bio,essay,60,66.67%,0\nann,bio,quiz,1,2.5%,0", log_rows, stdout)
-}
-
 test "a reading with no unit is a bad row" with scenarios {
   log_text = """
     time,student,exam,section,device,event,detail
@@ -434,252 +404,6 @@ test "a reading with no unit is a bad row" with scenarios {
     expect run_command("allowances log")
       == refusal(1, "log: line 4: detail should be the time left, like 60m or 5s")
   })
-}
-
-test "the first reading is given, and then each run of readings that were off" with scenarios {
-  log_rows = """
-    2026-05-04T09:00:00Z,ann,bio,essay,pc,page,
-    2026-05-04T09:00:00Z,ann,bio,essay,,timer,85m
-    2026-05-04T09:20:00Z,ann,bio,,,pause,
-    2026-05-04T09:25:00Z,ann,bio,essay,,timer,60m
-    2026-05-04T09:30:00Z,ann,bio,,,resume,
-    2026-05-04T09:30:00Z,ann,bio,essay,,timer,55m
-    2026-05-04T09:40:00Z,ann,bio,essay,,timer,45m
-    2026-05-04T09:50:00Z,ann,bio,essay,,timer,2094s
-    2026-05-04T10:00:00Z,ann,bio,essay,,timer,27m
-    2026-05-04T10:27:00Z,ann,bio,essay,,lock,
-    """
-  stdout = """
-    ann, bio: 2026-05-04 09:00:00 to 2026-05-04 10:27:00
-
-      essay: SHORT by 13m 00s
-        Allowed      90m 00s  60m 00s standard + 30m 00s extra
-        Working      77m 00s
-        Rest         10m 00s  of 10m 00s permitted
-        Unavailable   0m 00s
-        Timer first read 85m 00s at 2026-05-04 09:00:00 (line 3), 5m 00s less than expected.
-          It lost 10m 00s by 2026-05-04 09:30:00 (line 7).
-          It lost 0m 06s by 2026-05-04 09:50:00 (line 9).
-          It gained 2m 06s by 2026-05-04 10:00:00 (line 10).
-        Cut off at 2026-05-04 10:27:00 (line 11) with 13m 00s owed.
-          Never reopened.
-
-    Sections: 1 short, 0 given, 0 submitted early, 0 undetermined.
-    Times are UTC. A device counts as offline 7200s after its last signal.
-
-    """
-  expect_report("ann,bio,essay,60,50%,10", log_rows, stdout, timeout: 7200)
-}
-
-test "a submission just before a timer that ends too soon is short" with scenarios {
-  log_rows = """
-    2026-05-04T09:00:00Z,ann,bio,essay,pc,page,
-    2026-05-04T09:00:00Z,ann,bio,essay,,timer,60m
-    2026-05-04T09:59:55Z,ann,bio,essay,,submit,
-    2026-05-04T10:00:00Z,ann,bio,essay,,timer,0s
-    """
-  stdout = """
-    ann, bio: 2026-05-04 09:00:00 to 2026-05-04 10:00:00
-
-      essay: SHORT by 30m 00s, and submitted with a further 0m 05s unused
-        Allowed      90m 00s  60m 00s standard + 30m 00s extra
-        Working      59m 55s
-        Rest          0m 00s  of 10m 00s permitted
-        Unavailable   0m 00s
-        Timer first read 60m 00s at 2026-05-04 09:00:00 (line 3), 30m 00s less than expected.
-
-    Sections: 1 short, 0 given, 0 submitted early, 0 undetermined.
-    Times are UTC. A device counts as offline 7200s after its last signal.
-
-    """
-  expect_report("ann,bio,essay,60,50%,10", log_rows, stdout, timeout: 7200)
-}
-
-test "the timer runs through a lockout, and a few seconds' difference is no shortfall"
-    with scenarios {
-  log_rows = """
-    2026-05-04T09:00:00Z,ann,bio,essay,pc,page,
-    2026-05-04T09:00:00Z,ann,bio,essay,,timer,90m
-    2026-05-04T09:30:00Z,ann,bio,,,lockout,
-    2026-05-04T09:50:00Z,ann,bio,,,readmit,
-    2026-05-04T10:00:00Z,ann,bio,essay,,timer,1795s
-    2026-05-04T10:29:00Z,ann,bio,essay,,submit,
-    2026-05-04T09:00:00Z,bob,bio,essay,,open,
-    2026-05-04T09:00:05Z,bob,bio,essay,pc,page,
-    2026-05-04T09:00:05Z,bob,bio,essay,,timer,5397s
-    2026-05-04T10:00:00Z,bob,bio,essay,,submit,
-    """
-  stdout = """
-    ann, bio: 2026-05-04 09:00:00 to 2026-05-04 10:29:00
-
-      essay: SHORT by 20m 00s, and submitted with a further 1m 00s unused
-        Allowed      90m 00s  60m 00s standard + 30m 00s extra
-        Working      69m 00s
-        Rest          0m 00s  of 10m 00s permitted
-        Unavailable  20m 00s  lockout 20m 00s
-        Timer first read 90m 00s at 2026-05-04 09:00:00 (line 3), as expected.
-
-    bob, bio: 2026-05-04 09:00:00 to 2026-05-04 10:00:00
-
-      essay: submitted with 30m 05s unused
-        Allowed      90m 00s  60m 00s standard + 30m 00s extra
-        Working      59m 55s
-        Rest          0m 00s  of 10m 00s permitted
-        Unavailable   0m 05s  offline 0m 05s
-        Timer first read 89m 57s at 2026-05-04 09:00:05 (line 10), as expected.
-
-    Sections: 1 short, 0 given, 1 submitted early, 0 undetermined.
-    Times are UTC. A device counts as offline 7200s after its last signal.
-
-    """
-  expect_report("ann,bio,essay,60,50%,10\nbob,bio,essay,60,50%,10", log_rows, stdout, timeout: 7200)
-}
-
-test "a reading counts before its section opens, and in the second of its submission"
-    with scenarios {
-  log_rows = """
-    2026-05-04T08:55:00Z,ann,bio,essay,,timer,100m
-    2026-05-04T09:00:00Z,ann,bio,essay,pc,page,
-    2026-05-04T09:40:00Z,ann,bio,essay,,timer,75m
-    2026-05-04T09:40:00Z,ann,bio,essay,,timer,70m
-    2026-05-04T09:40:00Z,ann,bio,essay,,extension,10
-    2026-05-04T10:00:00Z,ann,bio,essay,,submit,
-    2026-05-04T09:00:00Z,bob,bio,essay,pc,page,
-    2026-05-04T10:00:00Z,bob,bio,essay,,submit,
-    2026-05-04T10:00:00Z,bob,bio,essay,,timer,12m
-    """
-  stdout = """
-    ann, bio: 2026-05-04 08:55:00 to 2026-05-04 10:00:00
-
-      essay: submitted with 30m 00s unused
-        Allowed      90m 00s  60m 00s standard + 30m 00s extra
-        Working      60m 00s
-        Rest          0m 00s  of 10m 00s permitted
-        Unavailable   0m 00s
-        Timer first read 100m 00s at 2026-05-04 08:55:00 (line 2), 10m 00s more than expected.
-        Extension of 10m 00s at 2026-05-04 09:40:00 (line 6).
-          It came before the section closed.
-
-    bob, bio: 2026-05-04 09:00:00 to 2026-05-04 10:00:00
-
-      essay: SHORT by 18m 00s, and submitted with a further 12m 00s unused
-        Allowed      90m 00s  60m 00s standard + 30m 00s extra
-        Working      60m 00s
-        Rest          0m 00s  of 10m 00s permitted
-        Unavailable   0m 00s
-        Timer first read 12m 00s at 2026-05-04 10:00:00 (line 10), 18m 00s less than expected.
-
-    Sections: 1 short, 0 given, 1 submitted early, 0 undetermined.
-    Times are UTC. A device counts as offline 7200s after its last signal.
-
-    """
-  expect_report("ann,bio,essay,60,50%,10\nbob,bio,essay,60,50%,10", log_rows, stdout, timeout: 7200)
-}
-
-test "the timer stops at zero, and a reading opens nothing and needs an allowance" with scenarios {
-  log_rows = """
-    2026-05-04T09:00:00Z,ann,bio,essay,pc,page,
-    2026-05-04T09:00:00Z,ann,bio,essay,,timer,60m
-    2026-05-04T10:02:00Z,ann,bio,essay,,extension,10
-    2026-05-04T10:03:00Z,ann,bio,essay,,submit,
-    2026-05-04T10:04:00Z,ann,bio,quiz,pc,timer,15m
-    2026-05-04T10:05:00Z,ann,bio,oral,,timer,5m
-    """
-  stdout = """
-    ann, bio: 2026-05-04 09:00:00 to 2026-05-04 10:05:00
-
-      essay: SHORT by 18m 00s, and submitted with a further 9m 00s unused
-        Allowed      90m 00s  60m 00s standard + 30m 00s extra
-        Working      63m 00s
-        Rest          0m 00s  of 10m 00s permitted
-        Unavailable   0m 00s
-        Timer first read 60m 00s at 2026-05-04 09:00:00 (line 3), 30m 00s less than expected.
-        Extension of 10m 00s at 2026-05-04 10:02:00 (line 4).
-          It came before the section closed.
-
-      quiz: UNDETERMINED, as the log doesn't show it opening
-        Allowed      15m 00s  10m 00s standard + 5m 00s extra
-        Working       0m 00s
-        Rest          0m 00s  of 0m 00s permitted
-        Unavailable   0m 00s
-        Timer first read 15m 00s at 2026-05-04 10:04:00 (line 6), as expected.
-
-      oral: UNDETERMINED, as it has no allowance
-        Working      0m 00s
-        Rest         0m 00s
-        Unavailable  0m 00s
-
-    Sections: 1 short, 0 given, 0 submitted early, 2 undetermined.
-    Times are UTC. A device counts as offline 7200s after its last signal.
-
-    """
-  expect_report("ann,bio,essay,60,50%,10\nann,bio,quiz,10,50%,0", log_rows, stdout, timeout: 7200)
-}
-
-test "a lock before an extension ran out is a cutoff, though nothing is owed" with scenarios {
-  log_rows = """
-    2026-05-04T09:00:00Z,ann,bio,essay,pc,page,
-    2026-05-04T09:00:00Z,ann,bio,essay,,timer,90m
-    2026-05-04T09:50:00Z,ann,bio,essay,,extension,3
-    2026-05-04T10:30:00Z,ann,bio,essay,,lock,
-    2026-05-04T10:30:10Z,ann,bio,essay,pc,answer,q8
-    2026-05-04T10:33:01Z,ann,bio,essay,pc,answer,q9
-    """
-  stdout = """
-    ann, bio: 2026-05-04 09:00:00 to 2026-05-04 10:33:01
-
-      essay: the time was given
-        Allowed      90m 00s  60m 00s standard + 30m 00s extra
-        Working      90m 00s
-        Rest          0m 00s  of 10m 00s permitted
-        Unavailable   0m 00s
-        Timer first read 90m 00s at 2026-05-04 09:00:00 (line 3), as expected.
-        Cut off at 2026-05-04 10:30:00 (line 5) with 0m 00s owed, and 3m 00s on the timer.
-          Answer to q8 (line 6) arrived 0m 10s later, within the time on the timer.
-          Answer to q9 (line 7) arrived 3m 01s later, beyond the time owed.
-          Never reopened.
-        Extension of 3m 00s at 2026-05-04 09:50:00 (line 4).
-          It came before the section closed.
-
-    Sections: 0 short, 1 given, 0 submitted early, 0 undetermined.
-    Times are UTC. A device counts as offline 7200s after its last signal.
-
-    """
-  expect_report("ann,bio,essay,60,50%,10", log_rows, stdout, timeout: 7200)
-}
-
-test "a cutoff's timer carries over to its reopening" with scenarios {
-  log_rows = """
-    2026-05-04T09:00:00Z,ann,bio,essay,pc,page,
-    2026-05-04T09:00:00Z,ann,bio,essay,,timer,60m
-    2026-05-04T09:59:50Z,ann,bio,essay,,extension,5
-    2026-05-04T10:00:00Z,ann,bio,essay,,lock,
-    2026-05-04T10:00:20Z,ann,bio,essay,pc,answer,q7
-    2026-05-04T10:01:00Z,ann,bio,essay,,reopen,
-    2026-05-04T10:01:00Z,ann,bio,essay,pc,page,
-    2026-05-04T10:05:50Z,ann,bio,essay,,submit,
-    """
-  stdout = """
-    ann, bio: 2026-05-04 09:00:00 to 2026-05-04 10:05:50
-      Caution: line 7 reopens a section after a cutoff, and the log doesn't show how much time that offered.
-
-      essay: SHORT by 25m 00s, and submitted with a further 0m 10s unused
-        Allowed      90m 00s  60m 00s standard + 30m 00s extra
-        Working      64m 50s
-        Rest          0m 00s  of 10m 00s permitted
-        Unavailable   0m 00s
-        Timer first read 60m 00s at 2026-05-04 09:00:00 (line 3), 30m 00s less than expected.
-        Cut off at 2026-05-04 10:00:00 (line 5) with 30m 00s owed, and 5m 00s on the timer.
-          Answer to q7 (line 6) arrived 0m 20s later, within the time owed.
-          Reopened at 2026-05-04 10:01:00.
-        Extension of 5m 00s at 2026-05-04 09:59:50 (line 4).
-          It came before the section closed.
-
-    Sections: 1 short, 0 given, 0 submitted early, 0 undetermined.
-    Times are UTC. A device counts as offline 7200s after its last signal.
-
-    """
-  expect_report("ann,bio,essay,60,50%,10", log_rows, stdout, timeout: 7200)
 }
 
 test "the grace covers a submission's shortfall, and leaves the other verdicts alone"

@@ -1,3 +1,5 @@
+import server/scenarios
+import ./cases { Case, lines_with }
 import ./samples { Row, events_at, extension, lock, open, quiz, reading, reopen }
 
 // Follows an essay that allows 90 seconds.
@@ -47,4 +49,157 @@ test "a run of readings ends at one that confirms, or that's off the other way" 
 
   expect drifts(readings).map(drift => (drift.gain, drift.last.line))
     == [(-13, 1), (-8, 3), (19, 5), (11, 8)]
+}
+
+test "the first reading is given, and then each run of readings that were off" with scenarios {
+  report = Case {
+    log: [
+      "09:00:00,ann,bio,essay,pc,page,",
+      "09:00:00,ann,bio,essay,,timer,85m",
+      "09:20:00,ann,bio,,,pause,",
+      "09:25:00,ann,bio,essay,,timer,60m",
+      "09:30:00,ann,bio,,,resume,",
+      "09:30:00,ann,bio,essay,,timer,55m",
+      "09:40:00,ann,bio,essay,,timer,45m",
+      "09:50:00,ann,bio,essay,,timer,2094s",
+      "10:00:00,ann,bio,essay,,timer,27m",
+      "10:27:00,ann,bio,essay,,lock,",
+    ],
+  }.expect_report("timer/runs")
+
+  expect lines_with(report, ["Timer first", "It lost", "It gained"]) == [
+    "Timer first read 85m 00s at 2026-05-04 09:00:00 (line 3), 5m 00s less than expected.",
+    "It lost 10m 00s by 2026-05-04 09:30:00 (line 7).",
+    "It lost 0m 06s by 2026-05-04 09:50:00 (line 9).",
+    "It gained 2m 06s by 2026-05-04 10:00:00 (line 10).",
+  ]
+}
+
+test "a submission just before a timer that ends too soon is short" with scenarios {
+  report = Case {
+    log: [
+      "09:00:00,ann,bio,essay,pc,page,",
+      "09:00:00,ann,bio,essay,,timer,60m",
+      "09:59:55,ann,bio,essay,,submit,",
+      "10:00:00,ann,bio,essay,,timer,0s",
+    ],
+  }.expect_report("timer/ends-too-soon")
+
+  expect lines_with(report, ["essay:", "Timer first"]) == [
+    "essay: SHORT by 30m 00s, and submitted with a further 0m 05s unused",
+    "Timer first read 60m 00s at 2026-05-04 09:00:00 (line 3), 30m 00s less than expected.",
+  ]
+}
+
+test "the timer runs through a lockout, and a few seconds' difference is no shortfall"
+    with scenarios {
+  report = Case {
+    allowances: ["ann,bio,essay,60,50%,10", "bob,bio,essay,60,50%,10"],
+    log: [
+      // Her timer runs on through a lockout of 20 minutes.
+      "09:00:00,ann,bio,essay,pc,page,",
+      "09:00:00,ann,bio,essay,,timer,90m",
+      "09:30:00,ann,bio,,,lockout,",
+      "09:50:00,ann,bio,,,readmit,",
+      "10:00:00,ann,bio,essay,,timer,1795s",
+      "10:29:00,ann,bio,essay,,submit,",
+      // His first page takes 5 seconds.
+      "09:00:00,bob,bio,essay,,open,",
+      "09:00:05,bob,bio,essay,pc,page,",
+      "09:00:05,bob,bio,essay,,timer,5397s",
+      "10:00:00,bob,bio,essay,,submit,",
+    ],
+  }.expect_report("timer/lockout")
+
+  expect lines_with(report, ["essay:"]) == [
+    "essay: SHORT by 20m 00s, and submitted with a further 1m 00s unused",
+    "essay: submitted with 30m 05s unused",
+  ]
+}
+
+test "a reading counts before its section opens, and in the second of its submission"
+    with scenarios {
+  report = Case {
+    allowances: ["ann,bio,essay,60,50%,10", "bob,bio,essay,60,50%,10"],
+    log: [
+      "08:55:00,ann,bio,essay,,timer,100m",
+      "09:00:00,ann,bio,essay,pc,page,",
+      "09:40:00,ann,bio,essay,,timer,75m",
+      "09:40:00,ann,bio,essay,,timer,70m",
+      "09:40:00,ann,bio,essay,,extension,10",
+      "10:00:00,ann,bio,essay,,submit,",
+      "09:00:00,bob,bio,essay,pc,page,",
+      "10:00:00,bob,bio,essay,,submit,",
+      "10:00:00,bob,bio,essay,,timer,12m",
+    ],
+  }.expect_report("timer/first-and-last-seconds")
+
+  expect lines_with(report, ["essay:", "Timer first"]) == [
+    "essay: submitted with 30m 00s unused",
+    "Timer first read 100m 00s at 2026-05-04 08:55:00 (line 2), 10m 00s more than expected.",
+    "essay: SHORT by 18m 00s, and submitted with a further 12m 00s unused",
+    "Timer first read 12m 00s at 2026-05-04 10:00:00 (line 10), 18m 00s less than expected.",
+  ]
+}
+
+test "the timer stops at zero, and a reading opens nothing and needs an allowance" with scenarios {
+  report = Case {
+    allowances: ["ann,bio,essay,60,50%,10", "ann,bio,quiz,10,50%,0"],
+    log: [
+      "09:00:00,ann,bio,essay,pc,page,",
+      "09:00:00,ann,bio,essay,,timer,60m",
+      "10:02:00,ann,bio,essay,,extension,10",
+      "10:03:00,ann,bio,essay,,submit,",
+      "10:04:00,ann,bio,quiz,pc,timer,15m",
+      "10:05:00,ann,bio,oral,,timer,5m",
+    ],
+  }.expect_report("timer/zero-and-unopened")
+
+  expect lines_with(report, ["essay:", "quiz:", "oral:", "Timer first"]) == [
+    "essay: SHORT by 18m 00s, and submitted with a further 9m 00s unused",
+    "Timer first read 60m 00s at 2026-05-04 09:00:00 (line 3), 30m 00s less than expected.",
+    "quiz: UNDETERMINED, as the log doesn't show it opening",
+    "Timer first read 15m 00s at 2026-05-04 10:04:00 (line 6), as expected.",
+    "oral: UNDETERMINED, as it has no allowance",
+  ]
+}
+
+test "a lock before an extension ran out is a cutoff, though nothing is owed" with scenarios {
+  report = Case {
+    log: [
+      "09:00:00,ann,bio,essay,pc,page,",
+      "09:00:00,ann,bio,essay,,timer,90m",
+      "09:50:00,ann,bio,essay,,extension,3",
+      "10:30:00,ann,bio,essay,,lock,",
+      "10:30:10,ann,bio,essay,pc,answer,q8",
+      "10:33:01,ann,bio,essay,pc,answer,q9",
+    ],
+  }.expect_report("timer/extension-ignored")
+
+  expect lines_with(report, ["essay:", "Cut off", "Answer to"]) == [
+    "essay: the time was given",
+    "Cut off at 2026-05-04 10:30:00 (line 5) with 0m 00s owed, and 3m 00s on the timer.",
+    "Answer to q8 (line 6) arrived 0m 10s later, within the time on the timer.",
+    "Answer to q9 (line 7) arrived 3m 01s later, beyond the time owed.",
+  ]
+}
+
+test "a cutoff's timer carries over to its reopening" with scenarios {
+  report = Case {
+    log: [
+      "09:00:00,ann,bio,essay,pc,page,",
+      "09:00:00,ann,bio,essay,,timer,60m",
+      "09:59:50,ann,bio,essay,,extension,5",
+      "10:00:00,ann,bio,essay,,lock,",
+      "10:00:20,ann,bio,essay,pc,answer,q7",
+      "10:01:00,ann,bio,essay,,reopen,",
+      "10:01:00,ann,bio,essay,pc,page,",
+      "10:05:50,ann,bio,essay,,submit,",
+    ],
+  }.expect_report("timer/reopening")
+
+  expect lines_with(report, ["essay:", "Cut off"]) == [
+    "essay: SHORT by 25m 00s, and submitted with a further 0m 10s unused",
+    "Cut off at 2026-05-04 10:00:00 (line 5) with 30m 00s owed, and 5m 00s on the timer.",
+  ]
 }
