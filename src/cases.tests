@@ -1,10 +1,16 @@
 // The two input files and the options, for tests of what a report says.
 import server/scenarios { CommandResult, run_command }
+import ./allowances
+import ./audits { Policy }
 import ./events { Seconds }
+import ./grace { Grace }
+import ./log
 import ./main
+import ./report
+import ./roster { Roster }
 
-pub const allowances_header = "student,exam,section,standard_minutes,extra_time,rest_minutes"
-pub const log_header = "time,student,exam,section,device,event,detail"
+const allowances_header = "student,exam,section,standard_minutes,extra_time,rest_minutes"
+const log_header = "time,student,exam,section,device,event,detail"
 
 // The rows are written as in the files, except that a log's row can begin with a bare time of day,
 // which is on 2026-05-04. The first is on line 2. Unless a case says otherwise, ann is allowed 90
@@ -20,6 +26,9 @@ pub data Case {
   shows_timeline: Bool = false,
 }
 
+// For a case that takes only a few minutes: ann is allowed 6, and 1 of rest.
+pub const six_minutes: List<Text> = ["ann,bio,essay,4,50%,1"]
+
 fn csv_of(header: Str, rows: [Text]) -> Text { "{header}\n" + rows.map(row => "{row}\n").join("") }
 
 fn with_date(row: Str) -> Text {
@@ -29,6 +38,19 @@ fn with_date(row: Str) -> Text {
 
 fn Case.allowances_csv(self) -> Text { csv_of(allowances_header, @allowances) }
 fn Case.log_csv(self) -> Text { csv_of(@header, @log.map(row => with_date(row))) }
+
+// Writes the report without starting the command, which is quick enough for generated cases.
+pub fn Case.report(self) -> Text {
+  policy = Policy { heartbeat_timeout: @timeout, late_window: @late_window else 300 }
+  roster = Roster(allowances.parse(@allowances_csv()), log.parse(@log_csv()), policy, @student)
+  report.write(roster, Grace(@grace else 0), @shows_timeline)
+}
+
+// Returns the report's first verdict, if no caution comes before it, and its summary.
+pub fn Case.verdict_and_summary(self) -> (Text, Text) {
+  lines = @report().lines().map(line => copy line)
+  (lines[2], lines[lines.size - 2])
+}
 
 fn Case.command_line(self) -> Text {
   var line = "allowances log --heartbeat-timeout {@timeout}"
@@ -54,8 +76,8 @@ pub fn Case.expect_report(self, name: Str) -> Text {
 }
 
 // Returns the report's lines that have any of the markers, without their indentation.
-pub fn lines_with(report: Str, markers: [Str]) -> List<Text> {
-  report.lines()
+pub fn lines_with(text: Str, markers: [Str]) -> List<Text> {
+  text.lines()
     .filter(line => markers.any(marker => line.contains(marker)))
     .map(line => copy line.trim())
 }

@@ -406,101 +406,6 @@ test "a reading with no unit is a bad row" with scenarios {
   })
 }
 
-test "the grace covers a submission's shortfall, and leaves the other verdicts alone"
-    with scenarios {
-  allowance_rows = """
-    ann,bio,essay,60,50%,0
-    bob,bio,essay,60,50%,0
-    cat,bio,essay,60,50%,0
-    """
-  log_rows = """
-    2026-05-04T09:00:00Z,ann,bio,essay,,open,
-    2026-05-04T09:00:00Z,ann,bio,essay,,timer,90m
-    2026-05-04T09:00:08Z,ann,bio,essay,pc,page,
-    2026-05-04T10:10:00Z,ann,bio,essay,,submit,
-    2026-05-04T09:00:00Z,bob,bio,essay,pc,page,
-    2026-05-04T10:29:50Z,bob,bio,essay,,submit,
-    2026-05-04T09:00:00Z,cat,bio,essay,pc,page,
-    2026-05-04T10:29:50Z,cat,bio,essay,pc,heartbeat,
-    """
-  stdout = """
-    ann, bio: 2026-05-04 09:00:00 to 2026-05-04 10:10:00
-
-      essay: short by 0m 08s, within the grace, and submitted with a further 20m 00s unused
-        Allowed      90m 00s  60m 00s standard + 30m 00s extra
-        Working      69m 52s
-        Rest          0m 00s  of 0m 00s permitted
-        Unavailable   0m 08s  offline 0m 08s
-        Timer first read 90m 00s at 2026-05-04 09:00:00 (line 3), as expected.
-
-    bob, bio: 2026-05-04 09:00:00 to 2026-05-04 10:29:50
-
-      essay: submitted with 0m 10s unused
-        Allowed      90m 00s  60m 00s standard + 30m 00s extra
-        Working      89m 50s
-        Rest          0m 00s  of 0m 00s permitted
-        Unavailable   0m 00s
-
-    cat, bio: 2026-05-04 09:00:00 to 2026-05-04 10:29:50
-
-      essay: UNDETERMINED, as the log ends with it open and 0m 10s owed
-        Allowed      90m 00s  60m 00s standard + 30m 00s extra
-        Working      89m 50s
-        Rest          0m 00s  of 0m 00s permitted
-        Unavailable   0m 00s
-
-    Sections: 0 short, 1 within the grace of 30s, 0 given, 1 submitted early, 1 undetermined.
-    Times are UTC. A device counts as offline 7200s after its last signal.
-
-    """
-  expect_report(allowance_rows, log_rows, stdout, "--grace 30", timeout: 7200)
-}
-
-test "with a grace of 0, one second is still SHORT" with scenarios {
-  log_rows = """
-    2026-05-04T09:00:00Z,ann,bio,essay,,open,
-    2026-05-04T09:00:01Z,ann,bio,essay,pc,page,
-    2026-05-04T10:30:00Z,ann,bio,essay,,lock,
-    """
-  stdout = """
-    ann, bio: 2026-05-04 09:00:00 to 2026-05-04 10:30:00
-
-      essay: SHORT by 0m 01s
-        Allowed      90m 00s  60m 00s standard + 30m 00s extra
-        Working      89m 59s
-        Rest          0m 00s  of 0m 00s permitted
-        Unavailable   0m 01s  offline 0m 01s
-        Cut off at 2026-05-04 10:30:00 (line 4) with 0m 01s owed.
-          Never reopened.
-
-    Sections: 1 short, 0 given, 0 submitted early, 0 undetermined.
-    Times are UTC. A device counts as offline 7200s after its last signal.
-
-    """
-  expect_report("ann,bio,essay,60,50%,0", log_rows, stdout, "--grace 0", timeout: 7200)
-}
-
-test "the summary counts the sections within the grace, even if there are none" with scenarios {
-  log_rows = """
-    2026-05-04T09:00:00Z,ann,bio,essay,pc,page,
-    2026-05-04T10:30:00Z,ann,bio,essay,,lock,
-    """
-  stdout = """
-    ann, bio: 2026-05-04 09:00:00 to 2026-05-04 10:30:00
-
-      essay: the time was given
-        Allowed      90m 00s  60m 00s standard + 30m 00s extra
-        Working      90m 00s
-        Rest          0m 00s  of 0m 00s permitted
-        Unavailable   0m 00s
-
-    Sections: 0 short, 0 within the grace of 120s, 1 given, 0 submitted early, 0 undetermined.
-    Times are UTC. A device counts as offline 7200s after its last signal.
-
-    """
-  expect_report("ann,bio,essay,60,50%,0", log_rows, stdout, "--grace 120", timeout: 7200)
-}
-
 test "the grace takes the same numbers as the late window" with scenarios {
   with_tool(() => {
     for seconds in ["1.5", "-1", "30s", "4294967296"] {
@@ -512,183 +417,6 @@ test "the grace takes the same numbers as the late window" with scenarios {
     expect run_command("allowances log --grace 4294967295 --late-window 4294967295").stdout
       .contains("0 short, 1 within the grace of 4294967295s, 0 given")
   })
-}
-
-test "the grace sets a slow first page apart from a real shortfall" with scenarios {
-  allowance_rows = """
-    ann,bio,essay,60,50%,0
-    bob,bio,essay,60,50%,0
-    """
-  log_rows = """
-    2026-05-04T09:00:00Z,ann,bio,essay,,open,
-    2026-05-04T09:00:02Z,ann,bio,essay,pc,page,
-    2026-05-04T10:30:00Z,ann,bio,essay,,lock,
-    2026-05-04T09:00:00Z,bob,bio,essay,,open,
-    2026-05-04T09:00:02Z,bob,bio,essay,pc,page,
-    2026-05-04T10:00:00Z,bob,bio,essay,,lock,
-    2026-05-04T10:00:12Z,bob,bio,essay,pc,answer,q4
-    """
-  stdout = """
-    ann, bio: 2026-05-04 09:00:00 to 2026-05-04 10:30:00
-
-      essay: short by 0m 02s, within the grace
-        Allowed      90m 00s  60m 00s standard + 30m 00s extra
-        Working      89m 58s
-        Rest          0m 00s  of 0m 00s permitted
-        Unavailable   0m 02s  offline 0m 02s
-
-    bob, bio: 2026-05-04 09:00:00 to 2026-05-04 10:00:12
-
-      essay: SHORT by 30m 02s
-        Allowed      90m 00s  60m 00s standard + 30m 00s extra
-        Working      59m 58s
-        Rest          0m 00s  of 0m 00s permitted
-        Unavailable   0m 02s  offline 0m 02s
-        Cut off at 2026-05-04 10:00:00 (line 7) with 30m 02s owed.
-          Answer to q4 (line 8) arrived 0m 12s later, within the time owed.
-          Never reopened.
-
-    Sections: 1 short, 1 within the grace of 30s, 0 given, 0 submitted early, 0 undetermined.
-    Times are UTC. A device counts as offline 7200s after its last signal.
-
-    """
-  expect_report(allowance_rows, log_rows, stdout, "--grace 30", timeout: 7200)
-}
-
-test "each section has the whole grace to itself" with scenarios {
-  allowance_rows = """
-    ann,bio,quiz,10,50%,0
-    ann,bio,essay,10,50%,0
-    ann,bio,maths,10,50%,0
-    """
-  log_rows = """
-    2026-05-04T09:00:00Z,ann,bio,quiz,,open,
-    2026-05-04T09:00:30Z,ann,bio,quiz,pc,page,
-    2026-05-04T09:15:00Z,ann,bio,quiz,,lock,
-    2026-05-04T09:20:00Z,ann,bio,essay,,open,
-    2026-05-04T09:20:30Z,ann,bio,essay,pc,page,
-    2026-05-04T09:35:00Z,ann,bio,essay,,lock,
-    2026-05-04T09:40:00Z,ann,bio,maths,,open,
-    2026-05-04T09:40:31Z,ann,bio,maths,pc,page,
-    2026-05-04T09:55:00Z,ann,bio,maths,,lock,
-    """
-  stdout = """
-    ann, bio: 2026-05-04 09:00:00 to 2026-05-04 09:55:00
-
-      quiz: short by 0m 30s, within the grace
-        Allowed      15m 00s  10m 00s standard + 5m 00s extra
-        Working      14m 30s
-        Rest          0m 00s  of 0m 00s permitted
-        Unavailable   0m 30s  offline 0m 30s
-
-      essay: short by 0m 30s, within the grace
-        Allowed      15m 00s  10m 00s standard + 5m 00s extra
-        Working      14m 30s
-        Rest          0m 00s  of 0m 00s permitted
-        Unavailable   0m 30s  offline 0m 30s
-
-      maths: SHORT by 0m 31s
-        Allowed      15m 00s  10m 00s standard + 5m 00s extra
-        Working      14m 29s
-        Rest          0m 00s  of 0m 00s permitted
-        Unavailable   0m 31s  offline 0m 31s
-        Cut off at 2026-05-04 09:55:00 (line 10) with 0m 31s owed.
-          Never reopened.
-
-    Sections: 1 short, 2 within the grace of 30s, 0 given, 0 submitted early, 0 undetermined.
-    Times are UTC. A device counts as offline 7200s after its last signal.
-
-    """
-  expect_report(allowance_rows, log_rows, stdout, "--grace 30", timeout: 7200)
-}
-
-test "each cutoff goes by its own numbers, whatever its section's verdict" with scenarios {
-  allowance_rows = """
-    ann,bio,essay,60,50%,0
-    bob,bio,essay,60,50%,0
-    """
-  log_rows = """
-    2026-05-04T09:00:00Z,ann,bio,essay,pc,page,
-    2026-05-04T10:00:00Z,ann,bio,essay,,lock,
-    2026-05-04T10:05:00Z,ann,bio,essay,,reopen,
-    2026-05-04T10:34:57Z,ann,bio,essay,,lock,
-    2026-05-04T09:00:00Z,bob,bio,essay,pc,page,
-    2026-05-04T10:29:50Z,bob,bio,essay,,lock,
-    2026-05-04T10:31:00Z,bob,bio,essay,,extension,1
-    2026-05-04T10:31:00Z,bob,bio,essay,,reopen,
-    2026-05-04T10:32:00Z,bob,bio,essay,,lock,
-    """
-  stdout = """
-    ann, bio: 2026-05-04 09:00:00 to 2026-05-04 10:34:57
-
-      essay: short by 0m 03s, within the grace
-        Allowed      90m 00s  60m 00s standard + 30m 00s extra
-        Working      89m 57s
-        Rest          0m 00s  of 0m 00s permitted
-        Unavailable   0m 00s
-        Cut off at 2026-05-04 10:00:00 (line 3) with 30m 00s owed.
-          Reopened at 2026-05-04 10:05:00.
-
-    bob, bio: 2026-05-04 09:00:00 to 2026-05-04 10:32:00
-
-      essay: the time was given
-        Allowed      90m 00s  60m 00s standard + 30m 00s extra
-        Working      90m 50s
-        Rest          0m 00s  of 0m 00s permitted
-        Unavailable   0m 00s
-        Extension of 1m 00s at 2026-05-04 10:31:00 (line 8).
-          The section had closed, but it reopened.
-
-    Sections: 0 short, 1 within the grace of 30s, 1 given, 0 submitted early, 0 undetermined.
-    Times are UTC. A device counts as offline 7200s after its last signal.
-
-    """
-  expect_report(allowance_rows, log_rows, stdout, "--grace 30", timeout: 7200)
-}
-
-test "a cutoff with more than the grace on the timer is listed" with scenarios {
-  allowance_rows = """
-    ann,bio,essay,60,50%,0
-    bob,bio,essay,60,50%,0
-    """
-  log_rows = """
-    2026-05-04T09:00:00Z,ann,bio,essay,,open,
-    2026-05-04T09:00:00Z,ann,bio,essay,,timer,90m
-    2026-05-04T09:00:02Z,ann,bio,essay,pc,page,
-    2026-05-04T09:50:00Z,ann,bio,essay,,extension,3
-    2026-05-04T10:30:00Z,ann,bio,essay,,lock,
-    2026-05-04T09:00:00Z,bob,bio,essay,pc,page,
-    2026-05-04T09:00:00Z,bob,bio,essay,,timer,90m
-    2026-05-04T10:29:40Z,bob,bio,essay,,lock,
-    """
-  stdout = """
-    ann, bio: 2026-05-04 09:00:00 to 2026-05-04 10:30:00
-
-      essay: short by 0m 02s, within the grace
-        Allowed      90m 00s  60m 00s standard + 30m 00s extra
-        Working      89m 58s
-        Rest          0m 00s  of 0m 00s permitted
-        Unavailable   0m 02s  offline 0m 02s
-        Timer first read 90m 00s at 2026-05-04 09:00:00 (line 3), as expected.
-        Cut off at 2026-05-04 10:30:00 (line 6) with 0m 02s owed, and 3m 00s on the timer.
-          Never reopened.
-        Extension of 3m 00s at 2026-05-04 09:50:00 (line 5).
-          It came before the section closed.
-
-    bob, bio: 2026-05-04 09:00:00 to 2026-05-04 10:29:40
-
-      essay: short by 0m 20s, within the grace
-        Allowed      90m 00s  60m 00s standard + 30m 00s extra
-        Working      89m 40s
-        Rest          0m 00s  of 0m 00s permitted
-        Unavailable   0m 00s
-        Timer first read 90m 00s at 2026-05-04 09:00:00 (line 8), as expected.
-
-    Sections: 0 short, 2 within the grace of 30s, 0 given, 0 submitted early, 0 undetermined.
-    Times are UTC. A device counts as offline 7200s after its last signal.
-
-    """
-  expect_report(allowance_rows, log_rows, stdout, "--grace 30", timeout: 7200)
 }
 
 test "two tabs get a caution, whichever of their rows comes first" with scenarios {

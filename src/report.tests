@@ -68,20 +68,6 @@ test "a submission after a brief reopening is reported as short" {
   expect report.contains("\nSections: 1 short, 0 given, 0 submitted early, 0 undetermined.\n")
 }
 
-test "a shortfall is within the grace up to its last second, and then shown in full" {
-  rows: List<Str> = [start, "05:30 essay,,lock,"]
-  expect verdict_on(rows, grace: 30)
-    == (
-      "  essay: short by 0m 30s, within the grace",
-      "Sections: 0 short, 1 within the grace of 30s, 0 given, 0 submitted early, 0 undetermined.",
-    )
-  expect verdict_on(rows, grace: 29)
-    == (
-      "  essay: SHORT by 0m 30s",
-      "Sections: 1 short, 0 within the grace of 29s, 0 given, 0 submitted early, 0 undetermined.",
-    )
-}
-
 test "a log that stops early is reported as undetermined" {
   expect verdict_on([start, "01:20 essay,pc,heartbeat,"])
     == (
@@ -169,62 +155,6 @@ test "each cutoff is followed by its own answers and its own ending" {
     Sections
     """
   expect report.contains(expected)
-}
-
-test "a cutoff within the grace is still listed if an answer arrived just after it" {
-  rows: List<Str> = [
-    start,
-    "05:58 essay,,lock,",
-    "05:59 essay,pc,answer,q1",
-    "10:58 essay,pc,answer,q2",
-    "10:59 essay,pc,answer,q3",
-  ]
-
-  expected = """
-      essay: short by 0m 02s, within the grace
-        Allowed      6m 00s  4m 00s standard + 2m 00s extra
-        Working      5m 58s
-        Rest         0m 00s  of 1m 00s permitted
-        Unavailable  0m 00s
-        Cut off at 2026-05-04 09:05:58 (line 3) with 0m 02s owed.
-          Answer to q1 (line 4) arrived 0m 01s later, within the time owed.
-          Answer to q2 (line 5) arrived 5m 00s later, beyond the time owed.
-          Not listed: 1 answer from after the late window.
-          Never reopened.
-
-    Sections: 0 short, 1 within the grace of 30s
-    """
-  expect report_on(rows, grace: 30).contains(expected)
-}
-
-test "an answer from after the late window doesn't keep a small cutoff in the report" {
-  report = report_on([start, "05:58 essay,,lock,", "10:59 essay,pc,answer,q1"], grace: 30)
-  expect report.contains("    Unavailable  0m 00s\n\nSections")
-}
-
-test "a cutoff's timer is within the grace up to its last second" {
-  rows: List<Str> = [start, "06:00 essay,,timer,30s", "06:00 essay,,lock,"]
-  expect report_on(rows, grace: 29).contains("with 0m 00s owed, and 0m 30s on the timer.")
-  expect not report_on(rows, grace: 30).contains("Cut off")
-}
-
-test "a timer that's too low for a cutoff's line to show doesn't keep it in the report" {
-  rows: List<Str> = [start, "05:58 essay,,timer,5s", "05:58 essay,,lock,"]
-  expect report_on(rows, grace: 1).contains("with 0m 02s owed.")
-  expect not report_on(rows, grace: 2).contains("Cut off")
-}
-
-test "a cutoff that's left out still limits what its reopening offered" {
-  rows: List<Str> = [
-    start,
-    "04:30 essay,,lock,",
-    "05:00 essay,,extension,1",
-    "05:00 essay,,reopen,",
-    "05:45 essay,,submit,",
-  ]
-  report = report_on(rows, grace: 90)
-  expect not report.contains("Cut off")
-  expect report.contains("by 0m 30s, within the grace, and submitted with a further 0m 15s unused")
 }
 
 test "each extension is followed by what became of it" {
@@ -359,96 +289,6 @@ test "the earliest row in other capitals adds a caution to the report, and chang
 
   roster = Roster(granted, log.parse(log_csv), policy, student)
   expect write(roster, Grace(0), shows_timeline: true) == expected
-}
-
-// Returns the length, such as "1m 30s", that follows `marker` in the line, if that has one.
-fn length_after(line: Str, marker: Str) -> Int? {
-  words = (try line.cut_text(marker).1).split(' ').list()
-  minutes = words[0].cut('m').0.to_int() else panic("a length begins with its minutes")
-  seconds = words[1].cut('s').0.to_int() else panic("a length ends with its seconds")
-  minutes * 60 + seconds
-}
-
-// A slow model of the grace, which edits the text of a report that was written with none.
-fn with_grace_by_hand(report: Str, grace: Int) -> Text {
-  var out = "", short = 0, within = 0, is_leaving_out = false
-  lines = report.lines()
-  for index, line in lines {
-    if not line.starts_with("      ") {
-      is_leaving_out = line.starts_with("    Cut off")
-        and (length_after(line, " with ") else panic("a cutoff says what's owed")) <= grace
-        and (length_after(line, " owed, and ") else 0) <= grace
-        and not lines[index + 1].starts_with("      Answer to")
-    }
-
-    if is_leaving_out { continue }
-
-    var edited = copy line
-    if length_after(line, "SHORT by ") is some(shortfall) {
-      if shortfall > grace {
-        short += 1
-      } else {
-        within += 1
-        (verdict, unused) = line.replace("SHORT", "short").cut(',')
-        edited = "{verdict}, within the grace"
-        if unused is some(rest) { edited.add(",{rest}") }
-      }
-    }
-
-    if line.starts_with("Sections: ") and grace > 0 {
-      counts = "{short} short, {within} within the grace of {grace}s,"
-      edited = line.replace("{short + within} short,", counts)
-    }
-
-    out.add("{edited}\n")
-  }
-
-  out
-}
-
-table Happening | row: Str {
-  page          | "pc,page,"
-  answer        | "pc,answer,q1"
-  lock          | ",lock,"
-  submit        | ",submit,"
-  reopen        | ",reopen,"
-  extension     | ",extension,1"
-  low_timer     | ",timer,4s"
-  timer         | ",timer,40s"
-}
-
-type Offset = Int where 0 <= it <= 720
-data Logged { at: Offset, happening: Happening, is_quiz: Bool }
-
-fn Logged.text(self) -> Text {
-  section = if @is_quiz { "quiz" } else { "essay" }
-  "{(@at / 60).zero_pad(2)}:{(@at % 60).zero_pad(2)} {section},{@happening.row}"
-}
-
-test "the grace rewords small shortfalls, hides small cutoffs, and changes nothing else" (
-  logged: List<Logged>,
-  drawn_grace: Offset,
-) {
-  texts = logged.map(row => row.text())
-  var rows: List<Str> = [start]
-  for text in texts { rows.push(text) }
-  plain = report_on(rows, ["essay", "quiz"])
-
-  // Try each side of every number that the grace is compared with.
-  var graces = Set<Int>.of([drawn_grace])
-  for line in plain.lines() {
-    for marker in ["SHORT by ", ") with ", " owed, and "] {
-      if length_after(line, marker) is some(seconds) and seconds > 0 {
-        graces.extend([seconds - 1, seconds])
-      }
-    }
-  }
-
-  for grace in graces {
-    report = report_on(rows, ["essay", "quiz"], grace)
-    expect report == with_grace_by_hand(plain, grace)
-    expect report.count("Answer to") == plain.count("Answer to")
-  }
 }
 
 test "the timeline shows a long pause, a lockout and the time after the lock" with scenarios {
