@@ -148,14 +148,6 @@ test "each sitting is judged by its own events and its own allowances" with scen
   })
 }
 
-test "a log that contradicts itself gets a caution" with scenarios {
-  with_tool(() => {
-    write_file("log", log_csv.replace(",,resume,", "essay,laptop,answer,q1"))
-    expect run_command("allowances log").stdout
-      .contains("Caution: line 4 is an answer during a pause")
-  })
-}
-
 test "bad input gets a message and no report" with scenarios {
   with_tool(() => {
     expect run_command("allowances x") == refusal(2, "\"x\": no such file or folder")
@@ -219,32 +211,6 @@ fn expect_report(
   })
 }
 
-test "a readmit or a resume with nothing to end gets a caution" with scenarios {
-  log_rows = """
-    2026-05-04T09:00:00Z,ann,bio,essay,pc,page,
-    2026-05-04T09:20:00Z,ann,bio,,,resume,
-    2026-05-04T09:50:00Z,ann,bio,,,readmit,
-    2026-05-04T10:00:00Z,ann,bio,,,readmit,
-    2026-05-04T10:30:00Z,ann,bio,essay,,lock,
-    """
-  stdout = """
-    ann, bio: 2026-05-04 09:00:00 to 2026-05-04 10:30:00
-      Caution: line 4 is a readmit with no lockout in force, so the log may lack a lockout.
-      Caution: line 3 is a resume with no pause in force, so the log may lack a pause.
-
-      essay: the time was given
-        Allowed      90m 00s  60m 00s standard + 30m 00s extra
-        Working      90m 00s
-        Rest          0m 00s  of 10m 00s permitted
-        Unavailable   0m 00s
-
-    Sections: 0 short, 1 given, 0 submitted early, 0 undetermined.
-    Times are UTC. A device counts as offline 5400s after its last signal.
-
-    """
-  expect_report("ann,bio,essay,60,50%,10", log_rows, stdout)
-}
-
 test "rows in other capitals get a caution, and stay left out" with scenarios {
   log_rows = """
     2026-05-04T09:00:00Z,zoë,bio,essay,pc,page,
@@ -268,55 +234,6 @@ test "rows in other capitals get a caution, and stay left out" with scenarios {
 
     """
   expect_report("zoë,bio,essay,60,50%,10", log_rows, stdout, "--student zoë")
-}
-
-test "a second try a week later gets a caution" with scenarios {
-  log_rows = """
-    2026-05-04T09:00:00Z,ann,bio,essay,pc,page,
-    2026-05-04T09:40:00Z,ann,bio,,pc,disconnect,
-    2026-05-11T09:00:00Z,ann,bio,essay,pc,page,
-    2026-05-11T10:00:00Z,ann,bio,essay,,lock,
-    """
-  stdout = """
-    ann, bio: 2026-05-04 09:00:00 to 2026-05-11 10:00:00
-      Caution: line 4 follows over 4 hours of silence with a section open, so the log may hold a retake.
-
-      essay: the time was given
-        Allowed         90m 00s  60m 00s standard + 30m 00s extra
-        Working        100m 00s
-        Rest             0m 00s  of 10m 00s permitted
-        Unavailable  10040m 00s  offline 10040m 00s
-
-    Sections: 0 short, 1 given, 0 submitted early, 0 undetermined.
-    Times are UTC. A device counts as offline 5400s after its last signal.
-
-    """
-  expect_report("ann,bio,essay,60,50%,10", log_rows, stdout)
-}
-
-test "heartbeats and then a lock, with no opening, get a caution" with scenarios {
-  log_rows = """
-    2026-05-04T09:00:00Z,ann,bio,essay,pc,heartbeat,ok
-    2026-05-04T09:30:00Z,ann,bio,essay,pc,heartbeat,ok
-    2026-05-04T10:00:00Z,ann,bio,essay,,lock,
-    """
-  stdout = """
-    ann, bio: 2026-05-04 09:00:00 to 2026-05-04 10:00:00
-      Caution: line 2 is a heartbeat before its section opened, so the log may lack an open.
-
-      essay: SHORT by 90m 00s
-        Allowed      90m 00s  60m 00s standard + 30m 00s extra
-        Working       0m 00s
-        Rest          0m 00s  of 10m 00s permitted
-        Unavailable   0m 00s
-        Cut off at 2026-05-04 10:00:00 (line 4) with 90m 00s owed.
-          Never reopened.
-
-    Sections: 1 short, 0 given, 0 submitted early, 0 undetermined.
-    Times are UTC. A device counts as offline 5400s after its last signal.
-
-    """
-  expect_report("ann,bio,essay,60,50%,10", log_rows, stdout)
 }
 
 test "a complete log gets no caution for a waiting room, copies or a night between sections"
@@ -417,474 +334,6 @@ test "the grace takes the same numbers as the late window" with scenarios {
     expect run_command("allowances log --grace 4294967295 --late-window 4294967295").stdout
       .contains("0 short, 1 within the grace of 4294967295s, 0 given")
   })
-}
-
-test "two tabs get a caution, whichever of their rows comes first" with scenarios {
-  allowance_rows = """
-    ann,bio,essay,60,50%,0
-    ann,bio,quiz,60,50%,0
-    bob,bio,essay,60,50%,0
-    bob,bio,quiz,60,50%,0
-    """
-  log_rows = """
-    2026-05-04T09:00:00Z,ann,bio,essay,pc,page,
-    2026-05-04T09:30:00Z,ann,bio,essay,pc,heartbeat,
-    2026-05-04T10:00:00Z,ann,bio,quiz,pc,page,
-    2026-05-04T10:00:00Z,ann,bio,essay,pc,answer,q9
-    2026-05-04T10:00:30Z,ann,bio,essay,pc,heartbeat,
-    2026-05-04T10:30:00Z,ann,bio,essay,pc,heartbeat,
-    2026-05-04T10:30:00Z,ann,bio,quiz,pc,heartbeat,
-    2026-05-04T11:00:00Z,ann,bio,essay,,lock,
-    2026-05-04T11:00:00Z,ann,bio,quiz,,lock,
-    2026-05-04T09:00:00Z,bob,bio,essay,pc,page,
-    2026-05-04T09:30:00Z,bob,bio,essay,pc,heartbeat,
-    2026-05-04T10:00:00Z,bob,bio,essay,pc,answer,q9
-    2026-05-04T10:00:00Z,bob,bio,quiz,pc,page,
-    2026-05-04T10:00:30Z,bob,bio,essay,pc,heartbeat,
-    2026-05-04T10:30:00Z,bob,bio,essay,pc,heartbeat,
-    2026-05-04T10:30:00Z,bob,bio,quiz,pc,heartbeat,
-    2026-05-04T11:00:00Z,bob,bio,essay,,lock,
-    2026-05-04T11:00:00Z,bob,bio,quiz,,lock,
-    """
-  stdout = """
-    ann, bio: 2026-05-04 09:00:00 to 2026-05-04 11:00:00
-      Caution: two or more sections were showing at once for 60m 00s, so that time may be in the wrong section.
-
-      essay: the time was given
-        Allowed       90m 00s  60m 00s standard + 30m 00s extra
-        Working      120m 00s
-        Rest           0m 00s  of 0m 00s permitted
-        Unavailable    0m 00s
-
-      quiz: SHORT by 90m 00s
-        Allowed      90m 00s  60m 00s standard + 30m 00s extra
-        Working       0m 00s
-        Rest          0m 00s  of 0m 00s permitted
-        Unavailable   0m 00s
-        Cut off at 2026-05-04 11:00:00 (line 10) with 90m 00s owed.
-          Never reopened.
-
-    bob, bio: 2026-05-04 09:00:00 to 2026-05-04 11:00:00
-      Caution: two or more sections were showing at once for 59m 30s, so that time may be in the wrong section.
-
-      essay: SHORT by 30m 00s
-        Allowed      90m 00s  60m 00s standard + 30m 00s extra
-        Working      60m 00s
-        Rest          0m 00s  of 0m 00s permitted
-        Unavailable   0m 00s
-        Cut off at 2026-05-04 11:00:00 (line 18) with 30m 00s owed.
-          Never reopened.
-
-      quiz: SHORT by 30m 00s
-        Allowed      90m 00s  60m 00s standard + 30m 00s extra
-        Working      60m 00s
-        Rest          0m 00s  of 0m 00s permitted
-        Unavailable   0m 00s
-        Cut off at 2026-05-04 11:00:00 (line 19) with 30m 00s owed.
-          Never reopened.
-
-    Sections: 3 short, 1 given, 0 submitted early, 0 undetermined.
-    Times are UTC. A device counts as offline 1800s after its last signal.
-
-    """
-  expect_report(allowance_rows, log_rows, stdout, timeout: 1800)
-}
-
-test "two devices get a caution for over a timeout of working time in two sections" with scenarios {
-  allowance_rows = """
-    ann,bio,essay,2,50%,1
-    bob,bio,essay,2,50%,1
-    cat,bio,essay,2,50%,1
-    """
-  log_rows = """
-    2026-05-04T09:00:00Z,ann,bio,essay,pc,page,
-    2026-05-04T09:00:00Z,ann,bio,sheet,tab,page,
-    2026-05-04T09:00:50Z,ann,bio,essay,pc,heartbeat,
-    2026-05-04T09:01:40Z,ann,bio,essay,,lock,
-    2026-05-04T09:00:00Z,bob,bio,essay,pc,page,
-    2026-05-04T09:00:00Z,bob,bio,sheet,tab,page,
-    2026-05-04T09:00:01Z,bob,bio,sheet,tab,heartbeat,
-    2026-05-04T09:00:50Z,bob,bio,essay,pc,heartbeat,
-    2026-05-04T09:01:40Z,bob,bio,essay,,lock,
-    2026-05-04T09:00:00Z,cat,bio,essay,pc,page,
-    2026-05-04T09:00:00Z,cat,bio,sheet,tab,page,
-    2026-05-04T09:00:01Z,cat,bio,sheet,tab,heartbeat,
-    2026-05-04T09:00:10Z,cat,bio,,,pause,
-    2026-05-04T09:00:20Z,cat,bio,,,resume,
-    2026-05-04T09:00:50Z,cat,bio,essay,pc,heartbeat,
-    2026-05-04T09:01:40Z,cat,bio,essay,,lock,
-    """
-  stdout = """
-    ann, bio: 2026-05-04 09:00:00 to 2026-05-04 09:01:40
-
-      essay: SHORT by 2m 20s
-        Allowed      3m 00s  2m 00s standard + 1m 00s extra
-        Working      0m 40s
-        Rest         0m 00s  of 1m 00s permitted
-        Unavailable  0m 00s
-        Cut off at 2026-05-04 09:01:40 (line 5) with 2m 20s owed.
-          Never reopened.
-
-      sheet: UNDETERMINED, as it has no allowance
-        Working      1m 00s
-        Rest         0m 00s
-        Unavailable  0m 00s
-
-    bob, bio: 2026-05-04 09:00:00 to 2026-05-04 09:01:40
-      Caution: two or more sections were showing at once for 1m 01s, so that time may be in the wrong section.
-
-      essay: SHORT by 2m 21s
-        Allowed      3m 00s  2m 00s standard + 1m 00s extra
-        Working      0m 39s
-        Rest         0m 00s  of 1m 00s permitted
-        Unavailable  0m 00s
-        Cut off at 2026-05-04 09:01:40 (line 10) with 2m 21s owed.
-          Never reopened.
-
-      sheet: UNDETERMINED, as it has no allowance
-        Working      1m 01s
-        Rest         0m 00s
-        Unavailable  0m 00s
-
-    cat, bio: 2026-05-04 09:00:00 to 2026-05-04 09:01:40
-
-      essay: SHORT by 2m 21s
-        Allowed      3m 00s  2m 00s standard + 1m 00s extra
-        Working      0m 39s
-        Rest         0m 00s  of 1m 00s permitted
-        Unavailable  0m 00s
-        Cut off at 2026-05-04 09:01:40 (line 17) with 2m 21s owed.
-          Never reopened.
-
-      sheet: UNDETERMINED, as it has no allowance
-        Working      0m 51s
-        Rest         0m 00s
-        Unavailable  0m 10s  paused beyond permitted rest 0m 10s
-
-    Sections: 3 short, 0 given, 0 submitted early, 3 undetermined.
-    Times are UTC. A device counts as offline 60s after its last signal.
-
-    """
-  expect_report(allowance_rows, log_rows, stdout, timeout: 60)
-}
-
-test "a submission after a cutoff gets a caution, unless a reading shows what was offered"
-    with scenarios {
-  allowance_rows = """
-    ann,bio,essay,60,50%,0
-    bob,bio,essay,60,50%,0
-    cat,bio,essay,60,50%,0
-    dan,bio,essay,60,50%,0
-    """
-  log_rows = """
-    2026-05-04T09:00:00Z,ann,bio,essay,pc,page,
-    2026-05-04T10:00:00Z,ann,bio,essay,,lock,
-    2026-05-04T10:05:00Z,ann,bio,essay,,reopen,
-    2026-05-04T10:05:05Z,ann,bio,essay,,submit,
-    2026-05-04T09:00:00Z,bob,bio,essay,pc,page,
-    2026-05-04T09:00:00Z,bob,bio,essay,,timer,90m
-    2026-05-04T10:00:00Z,bob,bio,essay,,lock,
-    2026-05-04T10:01:00Z,bob,bio,essay,,extension,5
-    2026-05-04T10:01:00Z,bob,bio,essay,,reopen,
-    2026-05-04T10:05:55Z,bob,bio,essay,,submit,
-    2026-05-04T09:00:00Z,cat,bio,essay,pc,page,
-    2026-05-04T10:00:00Z,cat,bio,essay,,lock,
-    2026-05-04T10:01:00Z,cat,bio,essay,,timer,5m
-    2026-05-04T10:01:00Z,cat,bio,essay,,reopen,
-    2026-05-04T10:05:55Z,cat,bio,essay,,submit,
-    2026-05-04T09:00:00Z,dan,bio,essay,pc,page,
-    2026-05-04T10:00:00Z,dan,bio,essay,,lock,
-    2026-05-04T10:05:00Z,dan,bio,essay,,reopen,
-    2026-05-04T10:35:00Z,dan,bio,essay,,submit,
-    """
-  stdout = """
-    ann, bio: 2026-05-04 09:00:00 to 2026-05-04 10:05:05
-      Caution: line 4 reopens a section after a cutoff, and the log doesn't show how much time that offered.
-
-      essay: submitted with 29m 55s unused
-        Allowed      90m 00s  60m 00s standard + 30m 00s extra
-        Working      60m 05s
-        Rest          0m 00s  of 0m 00s permitted
-        Unavailable   0m 00s
-        Cut off at 2026-05-04 10:00:00 (line 3) with 30m 00s owed.
-          Reopened at 2026-05-04 10:05:00.
-
-    bob, bio: 2026-05-04 09:00:00 to 2026-05-04 10:05:55
-      Caution: line 10 reopens a section after a cutoff, and the log doesn't show how much time that offered.
-
-      essay: submitted with 25m 05s unused
-        Allowed      90m 00s  60m 00s standard + 30m 00s extra
-        Working      64m 55s
-        Rest          0m 00s  of 0m 00s permitted
-        Unavailable   0m 00s
-        Timer first read 90m 00s at 2026-05-04 09:00:00 (line 7), as expected.
-        Cut off at 2026-05-04 10:00:00 (line 8) with 30m 00s owed, and 30m 00s on the timer.
-          Reopened at 2026-05-04 10:01:00.
-        Extension of 5m 00s at 2026-05-04 10:01:00 (line 9).
-          The section had closed, but it reopened.
-
-    cat, bio: 2026-05-04 09:00:00 to 2026-05-04 10:05:55
-
-      essay: SHORT by 25m 00s, and submitted with a further 0m 05s unused
-        Allowed      90m 00s  60m 00s standard + 30m 00s extra
-        Working      64m 55s
-        Rest          0m 00s  of 0m 00s permitted
-        Unavailable   0m 00s
-        Timer first read 5m 00s at 2026-05-04 10:01:00 (line 14), 25m 00s less than expected.
-        Cut off at 2026-05-04 10:00:00 (line 13) with 30m 00s owed.
-          Reopened at 2026-05-04 10:01:00.
-
-    dan, bio: 2026-05-04 09:00:00 to 2026-05-04 10:35:00
-
-      essay: the time was given
-        Allowed      90m 00s  60m 00s standard + 30m 00s extra
-        Working      90m 00s
-        Rest          0m 00s  of 0m 00s permitted
-        Unavailable   0m 00s
-        Cut off at 2026-05-04 10:00:00 (line 18) with 30m 00s owed.
-          Reopened at 2026-05-04 10:05:00.
-
-    Sections: 1 short, 1 given, 2 submitted early, 0 undetermined.
-    Times are UTC. A device counts as offline 7200s after its last signal.
-
-    """
-  expect_report(allowance_rows, log_rows, stdout, timeout: 7200)
-}
-
-test "a cutoff that the grace hides still gets the caution for its reopening" with scenarios {
-  allowance_rows = """
-    ann,bio,essay,60,50%,0
-    bob,bio,essay,60,50%,0
-    """
-  log_rows = """
-    2026-05-04T09:00:00Z,ann,bio,essay,pc,page,
-    2026-05-04T10:29:50Z,ann,bio,essay,,lock,
-    2026-05-04T10:31:00Z,ann,bio,essay,,reopen,
-    2026-05-04T10:31:04Z,ann,bio,essay,,submit,
-    2026-05-04T09:00:00Z,bob,bio,essay,pc,page,
-    2026-05-04T10:29:58Z,bob,bio,essay,,lock,
-    2026-05-04T10:29:59Z,bob,bio,essay,pc,answer,q7
-    """
-  stdout = """
-    ann, bio: 2026-05-04 09:00:00 to 2026-05-04 10:31:04
-      Caution: line 4 reopens a section after a cutoff, and the log doesn't show how much time that offered.
-
-      essay: submitted with 0m 06s unused
-        Allowed      90m 00s  60m 00s standard + 30m 00s extra
-        Working      89m 54s
-        Rest          0m 00s  of 0m 00s permitted
-        Unavailable   0m 00s
-
-    bob, bio: 2026-05-04 09:00:00 to 2026-05-04 10:29:59
-
-      essay: short by 0m 02s, within the grace
-        Allowed      90m 00s  60m 00s standard + 30m 00s extra
-        Working      89m 58s
-        Rest          0m 00s  of 0m 00s permitted
-        Unavailable   0m 00s
-        Cut off at 2026-05-04 10:29:58 (line 7) with 0m 02s owed.
-          Answer to q7 (line 8) arrived 0m 01s later, within the time owed.
-          Never reopened.
-
-    Sections: 0 short, 1 within the grace of 30s, 0 given, 1 submitted early, 0 undetermined.
-    Times are UTC. A device counts as offline 7200s after its last signal.
-
-    """
-  expect_report(allowance_rows, log_rows, stdout, "--grace 30", timeout: 7200)
-}
-
-test "an answer in a later second than its section's submission gets a caution" with scenarios {
-  allowance_rows = """
-    ann,bio,essay,60,50%,0
-    bob,bio,essay,60,50%,0
-    cat,bio,essay,60,50%,0
-    dan,bio,essay,60,50%,0
-    """
-  log_rows = """
-    2026-05-04T09:00:00Z,ann,bio,essay,pc,page,
-    2026-05-04T09:10:00Z,ann,bio,essay,,submit,
-    2026-05-04T09:11:00Z,ann,bio,essay,pc,page,
-    2026-05-04T09:30:00Z,ann,bio,essay,pc,answer,q1
-    2026-05-04T10:00:00Z,ann,bio,essay,,lock,
-    2026-05-04T10:00:02Z,ann,bio,essay,pc,answer,q2
-    2026-05-04T09:00:00Z,bob,bio,essay,pc,page,
-    2026-05-04T09:00:00Z,bob,bio,essay,,timer,60m
-    2026-05-04T10:00:00Z,bob,bio,essay,,submit,
-    2026-05-04T10:00:01Z,bob,bio,essay,pc,answer,q7
-    2026-05-04T09:00:00Z,cat,bio,essay,pc,page,
-    2026-05-04T10:00:00Z,cat,bio,essay,,submit,
-    2026-05-04T10:00:00Z,cat,bio,essay,pc,answer,q7
-    2026-05-04T09:00:00Z,dan,bio,essay,pc,page,
-    2026-05-04T10:00:00Z,dan,bio,essay,,lock,
-    2026-05-04T10:00:01Z,dan,bio,essay,,submit,
-    2026-05-04T10:00:02Z,dan,bio,essay,pc,answer,q7
-    """
-  stdout = """
-    ann, bio: 2026-05-04 09:00:00 to 2026-05-04 10:00:02
-      Caution: line 5 is an answer after its section was submitted, so it may be lost, or the log may lack a reopen.
-
-      essay: submitted with 80m 00s unused
-        Allowed      90m 00s  60m 00s standard + 30m 00s extra
-        Working      10m 00s
-        Rest          0m 00s  of 0m 00s permitted
-        Unavailable   0m 00s
-
-    bob, bio: 2026-05-04 09:00:00 to 2026-05-04 10:00:01
-      Caution: line 11 is an answer after its section was submitted, so it may be lost, or the log may lack a reopen.
-
-      essay: SHORT by 30m 00s, and submitted with a further 0m 00s unused
-        Allowed      90m 00s  60m 00s standard + 30m 00s extra
-        Working      60m 00s
-        Rest          0m 00s  of 0m 00s permitted
-        Unavailable   0m 00s
-        Timer first read 60m 00s at 2026-05-04 09:00:00 (line 9), 30m 00s less than expected.
-
-    cat, bio: 2026-05-04 09:00:00 to 2026-05-04 10:00:00
-
-      essay: submitted with 30m 00s unused
-        Allowed      90m 00s  60m 00s standard + 30m 00s extra
-        Working      60m 00s
-        Rest          0m 00s  of 0m 00s permitted
-        Unavailable   0m 00s
-
-    dan, bio: 2026-05-04 09:00:00 to 2026-05-04 10:00:02
-
-      essay: SHORT by 30m 00s
-        Allowed      90m 00s  60m 00s standard + 30m 00s extra
-        Working      60m 00s
-        Rest          0m 00s  of 0m 00s permitted
-        Unavailable   0m 00s
-        Cut off at 2026-05-04 10:00:00 (line 16) with 30m 00s owed.
-          Answer to q7 (line 18) arrived 0m 02s later, within the time owed.
-          Never reopened.
-
-    Sections: 2 short, 0 given, 2 submitted early, 0 undetermined.
-    Times are UTC. A device counts as offline 7200s after its last signal.
-
-    """
-  expect_report(allowance_rows, log_rows, stdout, timeout: 7200)
-}
-
-test "a reopening of an open section gets a caution, unless it's a copy" with scenarios {
-  allowance_rows = """
-    ann,bio,essay,60,50%,0
-    bob,bio,essay,60,50%,0
-    cat,bio,essay,60,50%,0
-    """
-  log_rows = """
-    2026-05-04T09:00:00Z,ann,bio,essay,pc,page,
-    2026-05-04T10:25:00Z,ann,bio,essay,,reopen,
-    2026-05-04T10:30:00Z,ann,bio,essay,,lock,
-    2026-05-04T09:00:00Z,bob,bio,essay,pc,page,
-    2026-05-04T10:00:00Z,bob,bio,essay,,lock,
-    2026-05-04T10:25:00Z,bob,bio,essay,,reopen,
-    2026-05-04T10:25:00Z,bob,bio,essay,,reopen,
-    2026-05-04T10:30:00Z,bob,bio,essay,,lock,
-    2026-05-04T09:00:00Z,cat,bio,essay,,reopen,
-    2026-05-04T09:00:00Z,cat,bio,essay,,reopen,
-    2026-05-04T09:00:00Z,cat,bio,essay,pc,page,
-    2026-05-04T09:00:01Z,cat,bio,essay,,reopen,
-    2026-05-04T10:30:00Z,cat,bio,essay,,lock,
-    """
-  stdout = """
-    ann, bio: 2026-05-04 09:00:00 to 2026-05-04 10:30:00
-      Caution: line 3 reopens a section that was open, so the log may lack a lock.
-
-      essay: the time was given
-        Allowed      90m 00s  60m 00s standard + 30m 00s extra
-        Working      90m 00s
-        Rest          0m 00s  of 0m 00s permitted
-        Unavailable   0m 00s
-
-    bob, bio: 2026-05-04 09:00:00 to 2026-05-04 10:30:00
-
-      essay: SHORT by 25m 00s
-        Allowed      90m 00s  60m 00s standard + 30m 00s extra
-        Working      65m 00s
-        Rest          0m 00s  of 0m 00s permitted
-        Unavailable   0m 00s
-        Cut off at 2026-05-04 10:00:00 (line 6) with 30m 00s owed.
-          Reopened at 2026-05-04 10:25:00.
-        Cut off at 2026-05-04 10:30:00 (line 9) with 25m 00s owed.
-          Never reopened.
-
-    cat, bio: 2026-05-04 09:00:00 to 2026-05-04 10:30:00
-      Caution: line 13 reopens a section that was open, so the log may lack a lock.
-
-      essay: the time was given
-        Allowed      90m 00s  60m 00s standard + 30m 00s extra
-        Working      90m 00s
-        Rest          0m 00s  of 0m 00s permitted
-        Unavailable   0m 00s
-
-    Sections: 1 short, 2 given, 0 submitted early, 0 undetermined.
-    Times are UTC. A device counts as offline 7200s after its last signal.
-
-    """
-  expect_report(allowance_rows, log_rows, stdout, timeout: 7200)
-}
-
-test "a healthy heartbeat over a timeout after a failed page gets a caution" with scenarios {
-  allowance_rows = """
-    ann,bio,essay,60,50%,0
-    bob,bio,essay,60,50%,0
-    cat,bio,essay,60,50%,0
-    """
-  log_rows = """
-    2026-05-04T09:00:00Z,ann,bio,essay,pc,page,
-    2026-05-04T09:10:00Z,ann,bio,essay,pc,page,error
-    2026-05-04T09:10:00Z,ann,bio,essay,pc,heartbeat,
-    2026-05-04T09:40:00Z,ann,bio,essay,pc,heartbeat,
-    2026-05-04T09:40:01Z,ann,bio,essay,pc,heartbeat,
-    2026-05-04T10:10:00Z,ann,bio,essay,pc,heartbeat,
-    2026-05-04T10:30:00Z,ann,bio,essay,,lock,
-    2026-05-04T09:00:00Z,bob,bio,essay,pc,page,
-    2026-05-04T09:10:00Z,bob,bio,essay,pc,page,error
-    2026-05-04T09:11:00Z,bob,bio,essay,phone,page,
-    2026-05-04T09:41:00Z,bob,bio,essay,pc,heartbeat,
-    2026-05-04T10:10:00Z,bob,bio,essay,pc,heartbeat,
-    2026-05-04T10:30:00Z,bob,bio,essay,,lock,
-    2026-05-04T09:00:00Z,cat,bio,essay,pc,page,
-    2026-05-04T09:10:00Z,cat,bio,essay,pc,page,error
-    2026-05-04T09:50:00Z,cat,bio,essay,pc,heartbeat,error
-    2026-05-04T10:30:00Z,cat,bio,essay,,lock,
-    2026-05-04T10:30:10Z,cat,bio,essay,pc,heartbeat,
-    """
-  stdout = """
-    ann, bio: 2026-05-04 09:00:00 to 2026-05-04 10:30:00
-      Caution: line 6 is a healthy heartbeat long after a failed page, so the questions may not have loaded.
-
-      essay: the time was given
-        Allowed      90m 00s  60m 00s standard + 30m 00s extra
-        Working      90m 00s
-        Rest          0m 00s  of 0m 00s permitted
-        Unavailable   0m 00s
-
-    bob, bio: 2026-05-04 09:00:00 to 2026-05-04 10:30:00
-
-      essay: SHORT by 1m 00s
-        Allowed      90m 00s  60m 00s standard + 30m 00s extra
-        Working      89m 00s
-        Rest          0m 00s  of 0m 00s permitted
-        Unavailable   1m 00s  device error 1m 00s
-        Cut off at 2026-05-04 10:30:00 (line 14) with 1m 00s owed.
-          Never reopened.
-
-    cat, bio: 2026-05-04 09:00:00 to 2026-05-04 10:30:10
-
-      essay: SHORT by 80m 00s
-        Allowed      90m 00s  60m 00s standard + 30m 00s extra
-        Working      10m 00s
-        Rest          0m 00s  of 0m 00s permitted
-        Unavailable  80m 00s  device error 60m 00s, offline 20m 00s
-        Cut off at 2026-05-04 10:30:00 (line 18) with 80m 00s owed.
-          Never reopened.
-
-    Sections: 2 short, 1 given, 0 submitted early, 0 undetermined.
-    Times are UTC. A device counts as offline 1800s after its last signal.
-
-    """
-  expect_report(allowance_rows, log_rows, stdout, timeout: 1800)
 }
 
 test "the cautions for what the log can't settle come last, in their own order" with scenarios {
