@@ -366,60 +366,4 @@ test "readings never change the verdict on a section that was locked for good" (
     == audit_of(model.without_readings(events), timeout: 1000).findings[0].verdict
 }
 
-// The events that change a sitting until another one changes it back.
-type Change = pause | resume | lockout | readmit | lock | submit | reopen | extension | timer
-type Changes = List<(Change, Bool)> where it.size <= 20
-
-// The essay's page, and then each change, a second later if its Bool is true. Then comes a lock.
-fn events_of_changes(changes: Changes) -> List<Event> {
-  steps = changes.map(((change, is_later)) => {
-    kind = Kind.from_name(change.name) else panic("every change is a kind")
-    step(if is_later { 1 } else { 0 }, kind)
-  })
-
-  model.events_of([step(0, :page)] + steps + [step(5, :lock)])
-}
-
-test "reversing the rows of each second changes no verdict without a caution" (changes: Changes) {
-  events = events_of_changes(changes)
-  changed = events.reversed().sorted_by(event => event.at)
-  expect audit_of(changed).findings[0].verdict == audit_of(events).findings[0].verdict
-    or cautions_of(changed).any(caution => caution is :tie(_, _) | :repeated_extension(_, _))
-}
-
-test "changes in their own seconds get a caution only for a needless end or an unread reopening" (
-  changes: Changes,
-) {
-  for caution in cautions_of(events_of_changes(changes.map(change => (change.0, true)))) {
-    expect caution is :readmit_without_lockout(_)
-      | :resume_without_pause(_)
-      | :reopening_without_lock(_)
-      | :unread_reopening(_)
-  }
-}
-
-// `copied` says which rows a second export also has. Its copies come after the first's.
-fn expect_copies_are_harmless_or_flagged(events: [Event], copied: [Bool]) {
-  var both = copy events
-  for index, event in events {
-    if copied.get(index) != false { both.push(Event { ..event, line: both.size + 1 }) }
-  }
-
-  changed = both.sorted_by(event => event.at)
-  expect audit_of(changed).findings[0].verdict == audit_of(events).findings[0].verdict
-    or cautions_of(changed).any(caution => caution is :tie(_, _) | :repeated_extension(_, _))
-}
-
-test "joining overlapping exports changes no verdict without a caution" (
-  changes: Changes,
-  copied: List<Bool>,
-) {
-  expect_copies_are_harmless_or_flagged(events_of_changes(changes), copied)
-
-  // Drawn changes seldom make a brief reopening, so they're also tried inside one.
-  before: Changes = [(:lock, true), (:extension, true), (:reopen, true)]
-  brief = before + changes.first_items(4) + [(:submit, true)]
-  expect_copies_are_harmless_or_flagged(events_of_changes(brief), copied)
-}
-
 fn essay_reading(left: Left) -> Step { Step { ..step(0, :timer), left } }

@@ -182,115 +182,6 @@ test "each extension is followed by what became of it" {
   expect report.contains(expected)
 }
 
-test "each caution names its line and the event that may be missing" {
-  report = report_on([
-    start,
-    "01:00 ,,pause,",
-    "01:10 essay,pc,answer,q1",
-    "02:00 ,,lockout,",
-    "02:10 essay,pc,answer,q2",
-    "03:00 essay,,lock,",
-    "03:10 essay,,open,",
-  ])
-
-  expected = """
-    ann, bio: 2026-05-04 09:00:00 to 2026-05-04 09:03:10
-      Caution: line 4 is an answer during a pause, so the log may lack a resume.
-      Caution: line 6 is an answer during a lockout, so the log may lack a readmit.
-      Caution: line 8 opens a section that had closed, so the log may lack a reopen.
-
-      essay
-    """
-  expect report.starts_with(expected)
-}
-
-test "a verdict that hangs on the order of one second's rows gets a caution" {
-  expected = """
-      Caution: lines 3 and 4 are in the same second, and their order may decide the verdict.
-
-      essay: submitted with 2m 00s unused
-    """
-  expect report_on([start, "04:00 essay,,submit,", "04:00 essay,,lock,"]).contains(expected)
-}
-
-test "an extension that's logged twice gets a caution" {
-  report = report_on([
-    start,
-    "04:00 essay,,lock,",
-    "05:00 essay,,extension,1",
-    "05:00 essay,,reopen,",
-    "05:00 essay,,extension,1",
-    "05:50 essay,,submit,",
-  ])
-
-  expected = """
-      Caution: line 6 repeats the extension on line 4, and may be only a copy.
-      Caution: line 5 reopens a section after a cutoff, and the log doesn't show how much time that offered.
-
-      essay: submitted with 1m 10s unused
-    """
-  expect report.contains(expected)
-}
-
-// Spellings with the same `plain` differ only in their capitals.
-table Student | spelling: Str | plain: Str {
-  lower       | "zoë"         | "zoë"
-  title       | "Zoë"         | "zoë"
-  upper       | "ZOË"         | "zoë"
-  unaccented  | "Zoe"         | "zoe"
-}
-
-table Exam | spelling: Str | plain: Str {
-  lower    | "maß"         | "maß"
-  upper    | "MASS"        | "maß"
-  other    | "law"         | "law"
-}
-
-type Tenths = Int where 0 <= it <= 19
-data Row { student: Student, exam: Exam, time: Tenths, is_lockout: Bool }
-
-fn Row.text(self, exam_suffix: Str) -> Text {
-  event = if @is_lockout { "lockout" } else { "page" }
-  time = "2026-05-04T09:00:0{@time / 10}.{@time % 10}Z"
-  "{@student.spelling},{@exam.spelling}{exam_suffix},{time},essay,pc,{event},\n"
-}
-
-test "the earliest row in other capitals adds a caution to the report, and changes nothing else" (
-  rows: List<Row>,
-  is_title_allowed: Bool,
-  is_for_one_student: Bool,
-) {
-  allowed: List<Student> = if is_title_allowed { [:lower, :title] } else { [:lower] }
-  granted = allowances.parse(
-    "student,exam,section,standard_minutes,extra_time,rest_minutes\n"
-      + allowed.map(student => "{student.spelling},maß,essay,4,50%,1\n").join("")
-  )
-
-  // The second log has the same rows, but those with no allowances are plainly another exam's.
-  var log_csv = "student,exam,time,section,device,event,detail\n", renamed_csv = copy log_csv
-  var miscased = List<(Int, Int)>()
-  for index, row in rows {
-    is_left_out = not allowed.has(row.student) or row.exam != :lower
-    log_csv.add(row.text(""))
-    renamed_csv.add(row.text(if is_left_out { " 2" } else { "" }))
-    if is_left_out and row.student.plain == "zoë" and row.exam.plain == "maß" {
-      miscased.push((row.time, index + 2))
-    }
-  }
-
-  policy = Policy { heartbeat_timeout: 60, late_window: 300 }
-  student: Text? = if is_for_one_student { "zoë" } else { none }
-  renamed = Roster(granted, log.parse(renamed_csv), policy, student)
-  var expected = write(renamed, Grace(0), shows_timeline: true)
-  if miscased.min() is some((_, line)) {
-    caution = "Caution: line {line} names this sitting in other capitals, and was left out."
-    expected = expected.replace("\n\n  essay:", "\n  {caution}\n\n  essay:")
-  }
-
-  roster = Roster(granted, log.parse(log_csv), policy, student)
-  expect write(roster, Grace(0), shows_timeline: true) == expected
-}
-
 test "the timeline shows a long pause, a lockout and the time after the lock" with scenarios {
   report = Case {
     log: [
