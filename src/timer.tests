@@ -1,6 +1,8 @@
 import server/scenarios
 import ./cases { Case, lines_with }
-import ./samples { Row, events_at, extension, lock, open, quiz, reading, reopen }
+import ./model { Step, step }
+import ./samples { Row, audit_of, essay_finding, events_at, extension, lock, open, quiz, reading }
+import ./samples { reopen, submit }
 
 // Follows an essay that allows 90 seconds.
 fn readings_of(log: [Row]) -> List<Reading> { Timer(events_at(log), "essay", 90).readings }
@@ -202,4 +204,28 @@ test "a cutoff's timer carries over to its reopening" with scenarios {
     "essay: SHORT by 25m 00s, and submitted with a further 0m 10s unused",
     "Cut off at 2026-05-04 10:00:00 (line 5) with 30m 00s owed, and 5m 00s on the timer.",
   ]
+}
+
+test "readings count until the second in which the section closed for good" {
+  finding = essay_finding([
+    (60, lock),
+    (65, reading(30)),
+    (70, reopen),
+    (80, submit),
+    (80, reading(20)),
+    (81, reading(0)),
+  ])
+
+  expect finding.readings.map(reading => reading.at) == [65, 80]
+}
+
+test "readings never change the verdict on a section that was locked for good" (
+  before: List<Step>,
+  after: List<Step>,
+) {
+  // The reopening makes sure that it's the lock that closes the section.
+  closing = [step(1, :reopen), step(1, :lock)]
+  events = model.events_of(before + closing + after.filter(next => next.kind != :reopen))
+  expect audit_of(events, timeout: 1000).findings[0].verdict
+    == audit_of(model.without_readings(events), timeout: 1000).findings[0].verdict
 }
