@@ -3,7 +3,53 @@
 import server/scenarios
 import ./cases { Case, lines_with, six_minutes }
 import ./ordinary { Parts, complete_log }
-import ./samples { cautions_of }
+import ./samples { answer, audit_of, cautions_of, essay, events_at, extension, heartbeat }
+import ./samples { lock, open, quiz, reopen, submit }
+
+test "all fifteen cautions come in their printed order" {
+  events = events_at([
+    (0, heartbeat),
+    (1, answer),
+    (1, essay(:page("pc", false))),
+    (63, heartbeat),
+    (63, quiz(:page("phone", true))),
+    (70, heartbeat),
+    (70, quiz(:heartbeat("phone", true))),
+    (124, reopen),
+    (125, quiz(:submit)),
+    (126, quiz(:answer("phone", "q"))),
+    (127, :resume),
+    (128, :readmit),
+    (130, extension(60)),
+    (130, extension(60)),
+    (140, :pause),
+    (141, answer),
+    (142, :lockout),
+    (143, answer),
+    (20_000, lock),
+    (20_001, open),
+    (20_002, reopen),
+    (20_002, submit),
+  ])
+
+  expect find(events, audit_of(events).findings, timeout: 60, miscased_line: 99) == [
+    :answer_in_pause(16),
+    :answer_in_lockout(18),
+    :open_after_closing(20),
+    :tie(21, 22),
+    :repeated_extension(14, 13),
+    :readmit_without_lockout(12),
+    :resume_without_pause(11),
+    :other_capitals(99),
+    :long_silence(19),
+    :heartbeat_without_opening(1),
+    :shared_time(62),
+    :unread_reopening(21),
+    :answer_after_submission(10),
+    :reopening_without_lock(8),
+    :heartbeat_after_failed_page(4),
+  ]
+}
 
 test "contradictions come in the log's order, then ties, and then repeats" with scenarios {
   report = Case {
@@ -30,13 +76,16 @@ test "contradictions come in the log's order, then ties, and then repeats" with 
   ]
 }
 
-test "an answer in a pause or a lockout, and an open after a lock, name the row that may be missing" {
+test "each of the three contradictions names its line and the row that may be missing" {
   report = Case {
     allowances: six_minutes,
     log: [
-      "09:00:00,ann,bio,essay,pc,page,", "09:01:00,ann,bio,,,pause,",
-      "09:01:10,ann,bio,essay,pc,answer,q1", "09:02:00,ann,bio,,,lockout,",
-      "09:02:10,ann,bio,essay,pc,answer,q2", "09:03:00,ann,bio,essay,,lock,",
+      "09:00:00,ann,bio,essay,pc,page,",
+      "09:01:00,ann,bio,,,pause,",
+      "09:01:10,ann,bio,essay,pc,answer,q1",
+      "09:02:00,ann,bio,,,lockout,",
+      "09:02:10,ann,bio,essay,pc,answer,q2",
+      "09:03:00,ann,bio,essay,,lock,",
       "09:03:10,ann,bio,essay,,open,",
     ],
   }.report()
@@ -134,7 +183,7 @@ test "a complete log gets no caution for a waiting room, copies or a night betwe
 }
 
 // Its sections have no allowances here, and so no cutoffs.
-test "an ordinary sitting gets no caution but for a tie, even with every row repeated" (
+test "an ordinary sitting, even logged twice, gets cautions only for the order within a second" (
   parts: Parts,
 ) {
   events = complete_log(parts)

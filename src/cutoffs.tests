@@ -103,11 +103,16 @@ test "each cutoff is followed by its own answers and its own ending" {
   report = Case {
     allowances: six_minutes,
     log: [
-      "09:00:00,ann,bio,essay,pc,page,", "09:04:00,ann,bio,essay,,lock,",
-      "09:06:00,ann,bio,essay,pc,answer,q1", "09:06:01,ann,bio,essay,pc,answer,q2",
-      "09:07:00,ann,bio,essay,,reopen,", "09:07:10,ann,bio,essay,pc,answer,q3",
-      "09:07:30,ann,bio,essay,,lock,", "09:12:30,ann,bio,essay,pc,answer,q4",
-      "09:12:31,ann,bio,essay,pc,answer,q5", "09:12:32,ann,bio,essay,pc,answer,q6",
+      "09:00:00,ann,bio,essay,pc,page,",
+      "09:04:00,ann,bio,essay,,lock,",
+      "09:06:00,ann,bio,essay,pc,answer,q1",
+      "09:06:01,ann,bio,essay,pc,answer,q2",
+      "09:07:00,ann,bio,essay,,reopen,",
+      "09:07:10,ann,bio,essay,pc,answer,q3",
+      "09:07:30,ann,bio,essay,,lock,",
+      "09:12:30,ann,bio,essay,pc,answer,q4",
+      "09:12:31,ann,bio,essay,pc,answer,q5",
+      "09:12:32,ann,bio,essay,pc,answer,q6",
     ],
   }.report()
 

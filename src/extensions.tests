@@ -20,9 +20,12 @@ test "each extension is followed by what became of it" {
   report = Case {
     allowances: six_minutes,
     log: [
-      "09:00:00,ann,bio,essay,pc,page,", "09:01:00,ann,bio,essay,,extension,1",
-      "09:04:00,ann,bio,essay,,lock,", "09:04:30,ann,bio,essay,,extension,2",
-      "09:05:00,ann,bio,essay,,reopen,", "09:05:30,ann,bio,essay,,lock,",
+      "09:00:00,ann,bio,essay,pc,page,",
+      "09:01:00,ann,bio,essay,,extension,1",
+      "09:04:00,ann,bio,essay,,lock,",
+      "09:04:30,ann,bio,essay,,extension,2",
+      "09:05:00,ann,bio,essay,,reopen,",
+      "09:05:30,ann,bio,essay,,lock,",
       "09:06:00,ann,bio,essay,,extension,3",
     ],
   }.report()

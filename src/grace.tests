@@ -175,7 +175,8 @@ test "a cutoff's timer is within the grace up to its last second" {
   case = Case {
     allowances: six_minutes,
     log: [
-      "09:00:00,ann,bio,essay,pc,page,", "09:06:00,ann,bio,essay,,timer,30s",
+      "09:00:00,ann,bio,essay,pc,page,",
+      "09:06:00,ann,bio,essay,,timer,30s",
       "09:06:00,ann,bio,essay,,lock,",
     ],
   }
@@ -188,7 +189,8 @@ test "a timer that's too low for a cutoff's line to show doesn't keep it in the 
   case = Case {
     allowances: six_minutes,
     log: [
-      "09:00:00,ann,bio,essay,pc,page,", "09:05:58,ann,bio,essay,,timer,5s",
+      "09:00:00,ann,bio,essay,pc,page,",
+      "09:05:58,ann,bio,essay,,timer,5s",
       "09:05:58,ann,bio,essay,,lock,",
     ],
   }
@@ -201,8 +203,10 @@ test "a cutoff within the grace is still listed if an answer arrived just after 
   case = Case {
     allowances: six_minutes,
     log: [
-      "09:00:00,ann,bio,essay,pc,page,", "09:05:58,ann,bio,essay,,lock,",
-      "09:05:59,ann,bio,essay,pc,answer,q1", "09:10:58,ann,bio,essay,pc,answer,q2",
+      "09:00:00,ann,bio,essay,pc,page,",
+      "09:05:58,ann,bio,essay,,lock,",
+      "09:05:59,ann,bio,essay,pc,answer,q1",
+      "09:10:58,ann,bio,essay,pc,answer,q2",
       "09:10:59,ann,bio,essay,pc,answer,q3",
     ],
   }
@@ -228,7 +232,8 @@ test "an answer from after the late window doesn't keep a small cutoff in the re
   report = Case {
     allowances: six_minutes,
     log: [
-      "09:00:00,ann,bio,essay,pc,page,", "09:05:58,ann,bio,essay,,lock,",
+      "09:00:00,ann,bio,essay,pc,page,",
+      "09:05:58,ann,bio,essay,,lock,",
       "09:10:59,ann,bio,essay,pc,answer,q1",
     ],
     grace: 30,
@@ -241,8 +246,10 @@ test "a cutoff that's left out still limits what its reopening offered" {
   case = Case {
     allowances: six_minutes,
     log: [
-      "09:00:00,ann,bio,essay,pc,page,", "09:04:30,ann,bio,essay,,lock,",
-      "09:05:00,ann,bio,essay,,extension,1", "09:05:00,ann,bio,essay,,reopen,",
+      "09:00:00,ann,bio,essay,pc,page,",
+      "09:04:30,ann,bio,essay,,lock,",
+      "09:05:00,ann,bio,essay,,extension,1",
+      "09:05:00,ann,bio,essay,,reopen,",
       "09:05:45,ann,bio,essay,,submit,",
     ],
   }

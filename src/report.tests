@@ -1,6 +1,6 @@
 // The wording of the verdicts, the totals, the summary and the timeline. The report's other lines
-// are tested with their subjects. Numbers that share a line are all different, so that no two can
-// change places unnoticed.
+// are tested with their subjects. For each line, some test makes its numbers all different, so that
+// no two can change places unnoticed.
 import server/scenarios
 import ./cases { Case, lines_with, six_minutes }
 
@@ -34,8 +34,10 @@ test "a submission after a brief reopening is reported as short" {
   case = Case {
     allowances: six_minutes,
     log: [
-      "09:00:00,ann,bio,essay,pc,page,", "09:03:00,ann,bio,essay,,lock,",
-      "09:04:00,ann,bio,essay,,extension,1", "09:04:00,ann,bio,essay,,reopen,",
+      "09:00:00,ann,bio,essay,pc,page,",
+      "09:03:00,ann,bio,essay,,lock,",
+      "09:04:00,ann,bio,essay,,extension,1",
+      "09:04:00,ann,bio,essay,,reopen,",
       "09:04:45,ann,bio,essay,,submit,",
     ],
   }
@@ -77,7 +79,8 @@ test "a section with no allowance shows its time, and no verdict" {
   case = Case {
     allowances: six_minutes,
     log: [
-      "09:00:00,ann,bio,survey,pc,page,", "09:00:20,ann,bio,,,pause,",
+      "09:00:00,ann,bio,survey,pc,page,",
+      "09:00:20,ann,bio,,,pause,",
       "09:00:30,ann,bio,survey,,lock,",
     ],
   }
@@ -90,9 +93,14 @@ test "the summary counts every section once" {
   case = Case {
     allowances: sections.map(section => "ann,bio,{section},4,50%,1"),
     log: [
-      "09:00:00,ann,bio,a,pc,page,", "09:06:00,ann,bio,a,,lock,", "09:06:00,ann,bio,b,pc,page,",
-      "09:12:00,ann,bio,b,,submit,", "09:12:00,ann,bio,c,,lock,", "09:12:00,ann,bio,d,,submit,",
-      "09:12:00,ann,bio,e,,submit,", "09:12:00,ann,bio,f,,submit,",
+      "09:00:00,ann,bio,a,pc,page,",
+      "09:06:00,ann,bio,a,,lock,",
+      "09:06:00,ann,bio,b,pc,page,",
+      "09:12:00,ann,bio,b,,submit,",
+      "09:12:00,ann,bio,c,,lock,",
+      "09:12:00,ann,bio,d,,submit,",
+      "09:12:00,ann,bio,e,,submit,",
+      "09:12:00,ann,bio,f,,submit,",
     ],
   }
 
@@ -104,9 +112,13 @@ test "each cause of unavailable time is named" {
   report = Case {
     allowances: six_minutes,
     log: [
-      "09:00:00,ann,bio,essay,pc,page,", "09:00:10,ann,bio,,,lockout,",
-      "09:00:11,ann,bio,,,readmit,", "09:00:20,ann,bio,,,pause,", "09:01:22,ann,bio,,,resume,",
-      "09:01:30,ann,bio,essay,pc,heartbeat,error", "09:01:33,ann,bio,,pc,disconnect,",
+      "09:00:00,ann,bio,essay,pc,page,",
+      "09:00:10,ann,bio,,,lockout,",
+      "09:00:11,ann,bio,,,readmit,",
+      "09:00:20,ann,bio,,,pause,",
+      "09:01:22,ann,bio,,,resume,",
+      "09:01:30,ann,bio,essay,pc,heartbeat,error",
+      "09:01:33,ann,bio,,pc,disconnect,",
       "09:01:37,ann,bio,essay,,lock,",
     ],
   }.report()

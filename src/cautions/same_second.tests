@@ -39,7 +39,8 @@ test "a verdict that hangs on the order of one second's rows gets a caution" {
   expect Case {
     allowances: six_minutes,
     log: [
-      "09:00:00,ann,bio,essay,pc,page,", "09:04:00,ann,bio,essay,,submit,",
+      "09:00:00,ann,bio,essay,pc,page,",
+      "09:04:00,ann,bio,essay,,submit,",
       "09:04:00,ann,bio,essay,,lock,",
     ],
   }.report().contains(expected)
@@ -56,9 +57,12 @@ test "an extension that's logged twice gets a caution" {
   report = Case {
     allowances: six_minutes,
     log: [
-      "09:00:00,ann,bio,essay,pc,page,", "09:04:00,ann,bio,essay,,lock,",
-      "09:05:00,ann,bio,essay,,extension,1", "09:05:00,ann,bio,essay,,reopen,",
-      "09:05:00,ann,bio,essay,,extension,1", "09:05:50,ann,bio,essay,,submit,",
+      "09:00:00,ann,bio,essay,pc,page,",
+      "09:04:00,ann,bio,essay,,lock,",
+      "09:05:00,ann,bio,essay,,extension,1",
+      "09:05:00,ann,bio,essay,,reopen,",
+      "09:05:00,ann,bio,essay,,extension,1",
+      "09:05:50,ann,bio,essay,,submit,",
     ],
   }.report()
 
