@@ -1,5 +1,5 @@
 // What the cautions need to know of a sitting's state, from one replay of its events.
-part proofs/recap
+part specs/recap, proofs/recap
 
 import ./events { Event, Phase, Seconds }
 import ./facts { is_in_order }
@@ -14,20 +14,6 @@ pub data Recap {
   standings: List<Standing>,
   // The working seconds in which devices were showing two or more open sections.
   shared_seconds: Int,
-}
-
-pub spec fn Standing.knows_open_sections(self, past: [Event], event: Event) -> Bool {
-  opaque
-  @is_any_open == (any section: Text { facts.is_open(past, section) })
-    and if event.action is :in_section(section, _) {
-      (@phase == :open) == facts.is_open(past, section)
-    }
-}
-
-pub spec fn are_true_to(standings: [Standing], events: [Event]) -> Bool {
-  standings.size == events.size and every index in 0..events.size {
-    standings[index].knows_open_sections(events[..index], events[index])
-  }
 }
 
 fn Standing.new(state: State, event: Event) -> Standing {
