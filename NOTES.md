@@ -24,11 +24,9 @@
 
 ## Other rules that a user would notice
 ### Sittings and rows
-- A sitting is one student's events for one exam, so a retake needs its own exam name.
 - Names of students, exams, sections and devices have to match exactly, apart from spaces around
   them.
-- A sitting with no allowances is left out and counted. A section with none is shown as
-  undetermined, with no permitted rest.
+- A section with no allowance is shown as undetermined, with no permitted rest.
 - One row that can't be understood stops the whole report, even if it's another student's.
 - The earlier of two rows goes by exact time, and then by line. That orders the events, and chooses
   among equal readings and among rows that earn the same caution. Every length of time is then
@@ -36,8 +34,6 @@
 
 ### Labels
 - Time and rest left over in one section don't carry to another.
-- If several sections are open, a second goes to one that a healthy device is showing. Among those,
-  or if there are none, it goes to the one with the latest opening, page or answer.
 - A pause or a lockout lasts until it's ended, even into the next section, and an answer doesn't end
   it. A lockout during a pause uses up no rest.
 - An answer to an open section is also a healthy signal from its device.
@@ -61,16 +57,9 @@
   all, even beyond the permitted rest or during a lockout.
 
 ### Cautions
-- An answer during a pause or a lockout, or an `open` for a closed section, gets a caution at the
-  first of each kind.
-- A pause and a resume, a lockout and a readmit, or any two of a section's lock, submission and
-  reopening get a caution whenever they share a second. The verdict still follows the log's order.
-- An extension that's logged again in the same second is taken as a second grant, with a caution.
 - Other capitals are found by Unicode's full case folding, so "WEISS" matches "Weiß". If two such
   spellings both have allowances, each is its own sitting, and a third gets a caution under both.
 - In the second of a reopening, an answer gets the caution for following a submission only if it
   comes before the `reopen`.
-- A `reopen` is taken for a copy whether it comes before or after the one in its second that did
-  open the section.
 - A page or an answer from while a section was closed can still be its latest, for the caution about
   a failed page. That caution is also given during a pause or a lockout.

@@ -31,6 +31,18 @@ fn refusal(exit_code: u8, message: Str) -> CommandResult {
   CommandResult { exit_code, stderr: "extra-time: {message}\n" }
 }
 
+const readme: [u8] = embed "../README.md"
+const example_allowances: [u8] = embed "../example/allowances.csv"
+const example_log: [u8] = embed "../example/log.csv"
+
+test "README.md shows what its example prints" with scenarios {
+  with_files(example_allowances.utf8_lossy(), example_log.utf8_lossy(), () => {
+    stdout = run_command("allowances log").stdout
+    shown = stdout.lines().map(line => if line.is_empty() { "\n" } else { "    {line}\n" }).join("")
+    expect readme.contains("That prints:\n\n{shown}\nAnn was allowed")
+  })
+}
+
 test "a whole report" with scenarios {
   stdout = """
     ann, bio: 2026-05-04 09:00:00 to 2026-05-04 09:05:00
